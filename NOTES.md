@@ -1,0 +1,14 @@
+# Notes
+
+## Open questions about the spec
+- **Is a "lap time" the time a lap took, or the clock at its end?** Both are printed, so both are held to the tolerance. Otherwise small differences could add up in the finishing time unnoticed.
+- **The oval is banked, but the coach gives no angle.** The banking is taken to match the rider's lean, so the tires carry the whole cornering load.
+- **Leaning needs the height of the body, which the coach doesn't give.** It's an optional figure, 1 m by default.
+
+## Rules that must always hold
+1. I never get times that halving the step moves by more than my tolerance, and a run that stays within it is never rejected.
+2. A rider who stalls gets no finishing time, and I'm told where it happened.
+3. The laps cover exactly the race distance, and the printed lap times add up to the printed finishing time.
+4. The rider rides the power that I planned for each moment, and never gains energy that the plan didn't supply.
+5. In a bend the body's path is never longer than the wheels', and the tires never press less than on a straight.
+6. A mistake in my plan is refused, and never guessed at.
