@@ -1,0 +1,86 @@
+// The balance of forces over one time step.
+
+import ./cornering { Height, Lean, Speed, gravity, lean_in_bend, upright }
+import ./track { Radius }
+
+// These ranges are far wider than any rider needs. They keep the arithmetic finite.
+pub type Mass = F64 where 10.0 <= it <= 1000.0
+pub type DragArea = F64 where 0.0 <= it <= 10.0
+pub type AirDensity = F64 where 0.0 <= it <= 10.0
+pub type RollingResistance = F64 where 0.0 <= it <= 1.0
+pub type Force = F64 where 0.0 <= it <= 100_000.0
+pub type Watts = F64 where 0.0 <= it <= 100_000.0
+
+// The rider and bike together, and the air that they ride through, in SI units.
+pub data Rider {
+  mass: Mass,
+  drag_area: DragArea,
+  air_density: AirDensity,
+  rolling_resistance: RollingResistance,
+  max_force: Force,
+  height: Height,
+}
+
+// Movement at a steady acceleration. The speeds are the body's, and distances are the wheels'.
+pub data Motion { seconds: F64, start_speed: Speed, end_speed: Speed, wheel_ratio: F64 }
+
+// Returns how the rider moves over a step, in a bend of this radius or else on a straight.
+pub fn Rider.motion(self, speed: Speed, watts: Watts, seconds: F64, bend: Radius?) -> Motion {
+  // The lean belongs to the middle of the step, so a first pass estimates the speed there.
+  lean = if bend is some(radius) {
+    estimate = @speed_after(speed, watts, seconds, lean_in_bend(speed, radius, @height))
+    lean_in_bend((speed + estimate) / 2.0, radius, @height)
+  } else {
+    upright
+  }
+
+  end_speed = @speed_after(speed, watts, seconds, lean)
+  Motion { seconds, start_speed: speed, end_speed, wheel_ratio: lean.wheel_ratio }
+}
+
+// Takes a step by the implicit midpoint rule. With mean = (speed + result) / 2, it solves
+//
+//   mass × (result − speed) / seconds = drive − rolling − drag_factor × speed × result
+//   drive = min(max_force × wheel_ratio, watts / mean)
+//
+// An explicit method would overshoot at a standing start, where watts / speed has no bound. Here
+// the drive's work over a step can't exceed watts × seconds, however long the step is.
+fn Rider.speed_after(self, speed: Speed, watts: Watts, seconds: F64, lean: Lean) -> Speed {
+  drag_factor = 0.5 * @air_density * @drag_area
+
+  // Forces at the tires act over the wheels' longer path, so they count for more at the body.
+  rolling = @rolling_resistance * @mass * gravity * lean.tire_load * lean.wheel_ratio
+  max_drive = @max_force * lean.wheel_ratio
+
+  // Rearranged, the balance is inertia × mean − momentum = drive × seconds.
+  inertia = 2.0 * (@mass + drag_factor * speed * seconds)
+  momentum = 2.0 * @mass * speed + (drag_factor * speed * speed - rolling) * seconds
+  mean_at_max_force = (momentum + max_drive * seconds) / inertia
+  mean_at_full_power =
+    (momentum + (momentum * momentum + 4.0 * inertia * watts * seconds).sqrt()) / (2.0 * inertia)
+
+  // Resistance can stop a rider, but can't push them backward.
+  max(2.0 * min(mean_at_max_force, mean_at_full_power) - speed, 0.0)
+}
+
+pub fn Motion.distance(self) -> F64 { @wheel_ratio * (@start_speed + @end_speed) / 2.0 * @seconds }
+
+// Returns the first part of this motion.
+pub fn Motion.until_time(self, seconds: F64) -> Motion {
+  require seconds >= 0.0
+
+  if seconds >= @seconds { return self }
+  share = seconds / @seconds
+  Motion { ..self, seconds, end_speed: @start_speed * (1.0 - share) + @end_speed * share }
+}
+
+// Returns the part of this motion that covers `meters`, or none if it doesn't get that far.
+pub fn Motion.until_distance(self, meters: F64) -> Motion? {
+  if @distance() < meters { return none }
+  if meters <= 0.0 { return @until_time(0.0) }
+
+  // At a steady acceleration, the square of the speed changes in proportion to the distance.
+  share = meters / @distance()
+  speed = (@start_speed * @start_speed * (1.0 - share) + @end_speed * @end_speed * share).sqrt()
+  @until_time(2.0 * meters / (@wheel_ratio * (@start_speed + speed)))
+}

@@ -1,0 +1,69 @@
+const frictionless = Rider {
+  mass: 80.0,
+  drag_area: 0.0,
+  air_density: 1.2,
+  rolling_resistance: 0.0,
+  max_force: 400.0,
+  height: 1.0,
+}
+
+const pursuiter = Rider { ..frictionless, drag_area: 0.2, rolling_resistance: 0.002 }
+
+type StepSeconds = F64 where 0.0 <= it <= 10.0
+type RidingSpeed = F64 where 0.0 <= it <= 100.0
+
+test "from rest, the drive is held to the maximum force" {
+  expect frictionless.motion(0.0, 1000.0, 0.1, none).end_speed.is_near(0.5, 1e-12)
+}
+
+test "at speed, the planned power becomes kinetic energy" {
+  // 900 J takes 80 kg from 10 m/s to the root of 122.5.
+  expect frictionless.motion(10.0, 900.0, 1.0, none).end_speed.is_near(122.5.sqrt(), 1e-12)
+}
+
+test "the power that balances drag and rolling holds a speed" {
+  watts = (0.12 * 16.0 * 16.0 + 0.002 * 80.0 * 9.80665) * 16.0
+  expect pursuiter.motion(16.0, watts, 1.0, none).end_speed.is_near(16.0, 1e-12)
+}
+
+test "a rider at rest stays there without power, or without the force to roll" {
+  expect pursuiter.motion(0.0, 0.0, 1.0, none).distance() == 0.0
+  expect Rider { ..pursuiter, max_force: 1.0 }.motion(0.0, 500.0, 1.0, none).distance() == 0.0
+}
+
+test "in a bend the wheels go further, and the tires cost more speed" {
+  straight = pursuiter.motion(16.0, 500.0, 0.1, none)
+  bend = pursuiter.motion(16.0, 500.0, 0.1, 23.0)
+  expect bend.distance() > straight.distance()
+  expect bend.end_speed < straight.end_speed
+}
+
+test "no step gives more energy than the plan supplied" (
+  rider: Rider,
+  speed: RidingSpeed,
+  watts: Watts,
+  seconds: StepSeconds,
+  bend: Radius?,
+) {
+  after = rider.motion(speed, watts, seconds, bend).end_speed
+  expect 0.5 * rider.mass * (after * after - speed * speed) <= watts * seconds + 1e-6
+}
+
+test "a crossing is interpolated within a step" {
+  // At 2 m/s² from rest, 9 m takes 3 s.
+  motion = Motion { seconds: 4.0, start_speed: 0.0, end_speed: 8.0, wheel_ratio: 1.0 }
+  expect motion.until_distance(9.0) == Motion { ..motion, seconds: 3.0, end_speed: 6.0 }
+  expect motion.until_distance(16.0) == motion
+  expect motion.until_distance(16.001) is none
+}
+
+test "the part of a motion up to a distance covers that distance" (
+  start_speed: RidingSpeed,
+  end_speed: RidingSpeed,
+  seconds: StepSeconds,
+) {
+  motion = Motion { seconds, start_speed, end_speed, wheel_ratio: 1.03 }
+  meters = motion.distance() * each(0.0, 0.3, 1.0)
+  part = motion.until_distance(meters) else panic("it gets that far")
+  expect part.distance().is_near(meters, 1e-9)
+}
