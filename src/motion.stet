@@ -84,3 +84,10 @@ pub fn Motion.until_distance(self, meters: F64) -> Motion? {
   speed = (@start_speed * @start_speed * (1.0 - share) + @end_speed * @end_speed * share).sqrt()
   @until_time(2.0 * meters / (@wheel_ratio * (@start_speed + speed)))
 }
+
+// Returns when the speed drops below `limit`, or none if the motion ends at or above it.
+pub fn Motion.seconds_until_below(self, limit: F64) -> F64? {
+  if @end_speed >= limit { return none }
+  if @start_speed <= limit { return 0.0 }
+  @seconds * (@start_speed - limit) / (@start_speed - @end_speed)
+}

@@ -1,0 +1,138 @@
+import ./plans { pursuit, pursuiter, seconds }
+import ./schedule { Stage }
+
+// With no height, bends are the same as straights, and these rides have exact answers.
+const frictionless = Rider { ..pursuiter, drag_area: 0.0, rolling_resistance: 0.0, height: 0.0 }
+
+fn stall_of(run: Run) -> Stall { run.stall else panic("the rider should have stalled") }
+
+fn finish_of(plan: Plan) -> F64 {
+  run = simulate_ride(plan, 0.01, :whole)
+  expect run.stall is none
+  seconds(run.crossings[run.crossings.size - 1])
+}
+
+test "crossings between steps are exact under a steady force" {
+  plan = pursuit(100_000.0, [], Rider { ..frictionless, max_force: 80.0 })
+  run = simulate_ride(plan, each(0.01, 0.7, 10), each(Steps.all))
+  expect run.crossings.size == 16
+  for i, time in run.crossings {
+    expect seconds(time).is_near((2.0 * 250.0 * F64(i + 1)).sqrt(), 1e-8)
+  }
+}
+
+test "a start at full force and then at full power matches the exact answer" {
+  // 400 N gives way to 800 W at 2 m/s, after 0.4 s and 0.4 m. From there v³ grows by 3P/m a meter.
+  speed = (8.0 + 30.0 * 3999.6).cbrt()
+  expect finish_of(pursuit(800.0, [], frictionless))
+    .is_near(0.4 + (speed * speed - 4.0) / 20.0, 1e-5)
+}
+
+test "a steady force against drag matches the exact answer" {
+  // The distance is (m/c) ln cosh(t √(Fc) / m).
+  plan = pursuit(100_000.0, [], Rider { ..frictionless, drag_area: 0.2, max_force: 30.0 })
+  exact = (4000.0 * 0.12 / 80.0).exp().acosh() * 80.0 / (30.0 * 0.12).sqrt()
+  expect finish_of(plan).is_near(exact, 1e-5)
+}
+
+test "leaning saves time, and the load on the tires costs some" {
+  level = Rider { ..pursuiter, height: 0.0 }
+  on_oval = finish_of(pursuit(500.0, [], level))
+  straight_road = Track { straight: 10_000, bend: 75 }
+  expect finish_of(pursuit(500.0, [])) < on_oval - 3.0
+  expect finish_of(Plan { ..pursuit(500.0, [], level), track: straight_road }) < on_oval - 0.5
+}
+
+test "a late start only delays the ride" {
+  late = pursuit(0.0, [Stage { from: 2.345, watts: 500.0 }])
+  expect finish_of(late).is_near(finish_of(pursuit(500.0, [])) + 2.345, 1e-6)
+}
+
+// This reaches 10 m/s in 10 s and 50 m. It then loses 1 m/s each second, over 49.5 m.
+fn coasting_plan() -> Plan {
+  rider = Rider { ..frictionless, rolling_resistance: 1.0 / 9.80665, max_force: 160.0 }
+  Plan {
+    ..pursuit(100_000.0, [Stage { from: 10, watts: 0.0 }], rider),
+    track: Track { straight: 1000, bend: 75 },
+  }
+}
+
+test "a stall is placed between steps, where the speed falls below 1 m/s" {
+  stall = stall_of(simulate_ride(coasting_plan(), each(0.01, 0.7), each(Steps.all)))
+  expect stall.cause == :slowed and stall.place == :home_straight
+  expect seconds(stall.time).is_near(19.0, 1e-8)
+  expect stall.meters.is_near(99.5, 1e-8)
+}
+
+test "when a stall and the finish fall in one step, the earlier one counts" {
+  just_finishes = simulate_ride(Plan { ..coasting_plan(), distance: 99.499 }, 0.7, :whole)
+  expect just_finishes.stall is none and just_finishes.crossings.size == 1
+
+  just_stalls = simulate_ride(Plan { ..coasting_plan(), distance: 99.501 }, 0.7, :whole)
+  expect just_stalls.stall is not none and just_stalls.crossings.is_empty()
+}
+
+test "power that comes after a stall doesn't rescue the ride" {
+  plan = pursuit(500.0, [Stage { from: 30, watts: 0.0 }, Stage { from: 1000, watts: 500.0 }])
+  expect stall_of(simulate_ride(plan, 0.01, :whole)).cause == :slowed
+}
+
+test "a rider who is still below 1 m/s after 10 s never got going" {
+  // These accelerate at 0.099 and 0.101 m/s².
+  weak = pursuit(500.0, [], Rider { ..frictionless, max_force: 7.92 })
+  stall = stall_of(simulate_ride(weak, each(0.01, 0.7), :whole))
+  expect stall.cause == :never_got_going and stall.time == 10
+  expect stall.meters.is_near(4.95, 1e-8)
+
+  just_enough = pursuit(500.0, [], Rider { ..frictionless, max_force: 8.08 })
+  expect simulate_ride(just_enough, 0.7, :whole).stall is none
+}
+
+test "a rider with no power stalls on the line" {
+  expect simulate_ride(pursuit(0.0, []), 0.01, :whole) == Run {
+    crossings: [],
+    stall: Stall { cause: :never_got_going, time: 10, meters: 0.0, place: :home_straight },
+  }
+}
+
+test "steps are halved even where every stage is shorter than half a step" {
+  plan = pursuit(500.0, List.filled_by(3000, i => Stage {
+    from: RaceTime.units((i + 1) * 100_000),
+    watts: 500.0,
+  }))
+
+  expect simulate_ride(plan, 1, :halved) == simulate_ride(plan, 0.1, :halved)
+  expect simulate_ride(plan, 1, :halved) != simulate_ride(plan, 1, :whole)
+}
+
+type ShortDistance = Distance where it <= 1000
+type CoarseStep = StepSize where it >= 0.1
+
+test "any ride either completes every lap, or stalls in the lap after its last crossing" (
+  track: Track,
+  distance: ShortDistance,
+  rider: Rider,
+  watts: Watts,
+  later: List<Watts>,
+  size: CoarseStep,
+  steps: Steps,
+) {
+  stages = List.filled_by(later.size, i => Stage {
+    from: RaceTime.units((i + 1) * 3_700_000),
+    watts: later[i],
+  })
+
+  run = simulate_ride(Plan { ..pursuit(watts, stages, rider), track, distance }, size, steps)
+  lap_ends = track.lap_ends(distance).map(end => F64(end.units) / 1000.0)
+  done = run.crossings.size
+
+  expect run.crossings.is_sorted()
+  if run.stall is some(stall) {
+    expect stall.meters <= lap_ends[done]
+    if done > 0 {
+      expect stall.meters >= lap_ends[done - 1] and stall.time >= run.crossings[done - 1]
+    }
+  } else {
+    expect done == lap_ends.size
+  }
+}
