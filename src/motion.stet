@@ -9,7 +9,8 @@ pub type DragArea = F64 where 0.0 <= it <= 10.0
 pub type AirDensity = F64 where 0.0 <= it <= 10.0
 pub type RollingResistance = F64 where 0.0 <= it <= 1.0
 pub type Force = F64 where 0.0 <= it <= 100_000.0
-pub type Watts = F64 where 0.0 <= it <= 100_000.0
+pub type Watts = F64 where 0.0 <= it <= max_watts
+const max_watts = 100_000.0
 
 // The rider and bike together, and the air that they ride through, in SI units.
 pub data Rider {
@@ -36,6 +37,24 @@ pub fn Rider.motion(self, speed: Speed, watts: Watts, seconds: F64, bend: Radius
 
   end_speed = @speed_after(speed, watts, seconds, lean)
   Motion { seconds, start_speed: speed, end_speed, wheel_ratio: lean.wheel_ratio }
+}
+
+// Returns how far into a step the rider becomes fast enough to use all the planned power, or none
+// if they already are, or are still held to the maximum force at its end.
+pub fn Rider.seconds_until_full_power(
+  self,
+  speed: Speed,
+  watts: Watts,
+  seconds: F64,
+  bend: Radius?,
+) -> F64? {
+  if speed * @max_force >= watts { return none }
+
+  at_max_force = @motion(speed, max_watts, seconds, bend)
+  drive = @max_force * at_max_force.wheel_ratio
+  first = drive * speed
+  last = drive * at_max_force.end_speed
+  if first < watts < last { seconds * (watts - first) / (last - first) } else { none }
 }
 
 // Takes a step by the implicit midpoint rule. With mean = (speed + result) / 2, it solves

@@ -40,10 +40,10 @@ pub fn simulate_ride(plan: Plan, size: StepSize, steps: Steps) -> Run {
     // Halving `size` wouldn't do: a stage shorter than that would be one step in both runs, and
     // they would agree however wrong they were.
     if steps is :halved {
-      ride.advance_to((schedule.to_float(step.from) + end) / 2.0, step.watts)
+      ride.take_step((schedule.to_float(step.from) + end) / 2.0, step.watts)
     }
 
-    ride.advance_to(end, step.watts)
+    ride.take_step(end, step.watts)
     now = step.to
   }
 
@@ -65,12 +65,27 @@ type Ride {
 
 fn Ride.is_over(self) -> Bool { @stall is not none or @stretches_done == @course.size }
 
+// The radius of the bend that the rider is in, or none on a straight.
+fn Ride.bend(self) -> Radius? {
+  if @course[@stretches_done].place.is_bend { @radius } else { none }
+}
+
+// The drive changes sharply where power takes over from the maximum force. Stepping across that
+// gives an error that jumps about with the step size, so two runs could agree by luck.
+fn Ride.take_step(edit self, end: F64, watts: Watts) {
+  if @is_over() { return }
+  if @rider.seconds_until_full_power(@speed, watts, end - @time, @bend()) is some(seconds) {
+    @advance_to(@time + seconds, watts)
+  }
+
+  @advance_to(end, watts)
+}
+
 // The forces jump where a bend begins or ends, so the rest of the step is worked out again there.
 fn Ride.advance_to(edit self, end: F64, watts: Watts) {
   while @time < end and not @is_over() {
     stretch = @course[@stretches_done]
-    bend: Radius? = if stretch.place.is_bend { @radius } else { none }
-    whole = @rider.motion(@speed, watts, end - @time, bend)
+    whole = @rider.motion(@speed, watts, end - @time, @bend())
     stall_after = @seconds_until_stall(whole)
     possible = whole.until_time(stall_after else whole.seconds)
 

@@ -1,0 +1,105 @@
+// Compares the simulator with a slow, plain model that shares none of its code. The model steps
+// kinetic energy along the track, where the simulator steps speed through time.
+
+import ./motion { Rider }
+import ./plans { pursuit, seconds }
+import ./ride { Plan, simulate_ride }
+import ./schedule { Stage, StepSize }
+import ./track { Meters, Track }
+
+// Finds the angle of lean by bisection.
+fn lean_angle(speed: F64, radius: F64, height: F64) -> F64 {
+  var low = 0.0, high = 1.57
+  for _ in 0..24 {
+    angle = (low + high) / 2.0
+    if 9.80665 * (radius - height * angle.sin()) * angle.tan() < speed * speed {
+      low = angle
+    } else {
+      high = angle
+    }
+  }
+
+  low
+}
+
+// Takes steps of 1 mm. The error is in proportion to the step, and is about 0.2 ms at this one.
+fn model_crossings(plan: Plan) -> List<F64> {
+  rider = plan.rider
+  straight = F64(plan.track.straight.units) / 1000.0
+  bend = F64(plan.track.bend.units) / 1000.0
+  radius = bend / 3.141592653589793
+  step = 0.001
+  steps_per_lap = (plan.track.straight.units + plan.track.bend.units) * 2
+
+  var crossings = List<F64>(), time = 0.0, speed = 0.0, angle = 0.0
+  for i in 0..plan.distance.units {
+    is_bend = ((F64(i) + 0.5) * step + straight / 2.0).floor_mod(straight + bend) > straight
+    if not is_bend {
+      angle = 0.0
+    } else if angle == 0.0 or i % 100 == 0 {
+      angle = lean_angle(speed, radius, rider.height)
+    }
+
+    body_step = step * (radius - rider.height * angle.sin()) / radius
+
+    stage = plan.schedule.stages.last_where(it => F64(it.from.units) / 1e6 <= time)
+      else panic("one is at 0")
+    drive = min(rider.max_force, stage.watts / (speed * step / body_step))
+    rolling = rider.rolling_resistance * rider.mass * 9.80665 / angle.cos()
+    drag = 0.5 * rider.air_density * rider.drag_area * speed * speed
+    work = (drive - rolling) * step - drag * body_step
+
+    next = (speed * speed + 2.0 * work / rider.mass).sqrt()
+    time += 2.0 * body_step / (speed + next)
+    speed = next
+    if (i + 1) % steps_per_lap == 0 { crossings.push(time) }
+  }
+
+  crossings
+}
+
+test "lap crossings match a model that steps energy along the track" {
+  (straight, bend): (Meters, Meters) = each((50, 75), (0, 100), (80, 120))
+  rider = each(plans.pursuiter, Rider {
+    mass: 62.0,
+    drag_area: 0.31,
+    air_density: 0.95,
+    rolling_resistance: 0.008,
+    max_force: 250.0,
+    height: 0.8,
+  })
+
+  stages = [
+    Stage { from: 11.111, watts: 380.0 },
+    Stage { from: 40, watts: 0.0 },
+    Stage { from: 45, watts: 600.0 },
+  ]
+  plan = Plan {
+    ..pursuit(950.0, stages, rider),
+    track: Track { straight, bend },
+    distance: (straight + bend) * 6,
+  }
+
+  expected = model_crossings(plan)
+  run = simulate_ride(plan, 0.01, :halved)
+  expect run.crossings.size == 3 and expected.size == 3
+  for i, time in run.crossings { expect seconds(time).is_near(expected[i], 0.001) }
+}
+
+test "halving the step cuts the error by about four" {
+  plan = pursuit(950.0, [Stage { from: 12, watts: 480.0 }])
+  exact = seconds(simulate_ride(plan, 0.002, :whole).crossings[15])
+  whole = seconds(simulate_ride(plan, 0.05, :whole).crossings[15])
+  halved = seconds(simulate_ride(plan, 0.05, :halved).crossings[15])
+  expect ((whole - exact) / (halved - exact)).is_near(4.0, 1.0)
+}
+
+// Stepping across the change from full force to full power used to break this, at 0.1 s.
+test "the halved run's error is less than the difference between the two runs" {
+  plan = pursuit(each(400.0, 950.0), [Stage { from: 12, watts: 480.0 }])
+  exact = seconds(simulate_ride(plan, 0.002, :whole).crossings[15])
+  size: StepSize = each(1, 0.5, 0.2, 0.1, 0.05, 0.02)
+  whole = seconds(simulate_ride(plan, size, :whole).crossings[15])
+  halved = seconds(simulate_ride(plan, size, :halved).crossings[15])
+  expect (halved - exact).abs() < (whole - halved).abs()
+}
