@@ -14,8 +14,9 @@ pub const start_allowance = 10.0
 
 pub data Plan { track: Track, distance: Distance, rider: Rider, schedule: Schedule }
 
-// Seconds after the gun, to the nanosecond.
-pub type Instant = Decimal(9) where 0 <= it <= 1_000_000
+// Seconds, to the nanosecond. An Instant counts them from the gun.
+pub type Interval = Decimal(9)
+pub type Instant = Interval where 0 <= it <= 1_000_000
 
 pub type StallCause = slowed | never_got_going
 pub data Stall { cause: StallCause, time: Instant, meters: F64, place: Place }

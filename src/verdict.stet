@@ -1,0 +1,119 @@
+// Runs a ride twice, the second time with the step halved, and decides whether to trust it.
+
+import ./ride { Instant, Interval, Plan, Run, Stall, simulate_ride }
+import ./schedule { StepSize }
+
+pub type Tolerance = Interval where it >= 0
+
+pub type Verdict =
+  | finished(crossings: List<Instant>)
+  | stalled(crossings: List<Instant>, stall: Stall)
+  | rejected(Disagreement)
+
+pub type Disagreement = endings(whole: Run, halved: Run) | times(Shift)
+
+// How far halving the step moved one time. Laps are numbered from 1.
+pub data Shift { lap: Int, measure: Measure, size: Interval }
+pub type Measure = lap_time | elapsed_time
+
+pub fn assess(plan: Plan, step: StepSize, tolerance: Tolerance) -> Verdict {
+  judge(simulate_ride(plan, step, :whole), simulate_ride(plan, step, :halved), tolerance)
+}
+
+// Gives the halved run's times, which are the more accurate, if the two runs agree.
+pub fn judge(whole: Run, halved: Run, tolerance: Tolerance) -> Verdict {
+  claim (result is :rejected(_)) == not runs_agree(whole, halved, tolerance)
+  claim if result is :finished(crossings) { crossings == halved.crossings }
+  claim if result is :stalled(crossings, stall) {
+    crossings == halved.crossings and halved.stall is some(found) and identical(stall, found)
+  }
+
+  // A rider who stalls in either run never gets a finishing time, and one who doesn't is never
+  // said to have stalled.
+  claim if result is :finished(_) { whole.stall is none and halved.stall is none }
+  claim if result is :stalled(_, _) { whole.stall is not none }
+
+  if whole.crossings.size != halved.crossings.size
+      or (whole.stall is none) != (halved.stall is none) {
+    return :rejected(:endings(whole, halved))
+  }
+
+  if largest_shift(lap_stops(whole), lap_stops(halved)) is some(shift) and shift.size > tolerance {
+    return :rejected(:times(shift))
+  }
+
+  if halved.stall is some(stall) {
+    :stalled(halved.crossings, stall)
+  } else {
+    :finished(halved.crossings)
+  }
+}
+
+// When each lap that the rider began came to an end, at the line or in a stall.
+fn lap_stops(run: Run) -> List<Instant> {
+  var stops = run.crossings
+  if run.stall is some(stall) { stops.push(stall.time) }
+  stops
+}
+
+// Returns none if no time moved at all.
+fn largest_shift(first: [Instant], second: [Instant]) -> Shift? {
+  require first.size == second.size
+  claim every i in 0..first.size { moved_at_most(first, second, i, size_of(result)) }
+  claim size_of(result) >= 0
+  claim if result is some(shift) {
+    1 <= shift.lap <= first.size
+      and not moved_at_most(first, second, shift.lap - 1, shift.size.units - 1)
+  }
+
+  var largest: Shift? = none
+  for i in 0..first.size {
+    invariant every j in 0..i { moved_at_most(first, second, j, size_of(largest)) }
+    invariant size_of(largest) >= 0
+    invariant if largest is some(shift) {
+      1 <= shift.lap <= i and not moved_at_most(first, second, shift.lap - 1, shift.size.units - 1)
+    }
+
+    at_end: Interval = first[i] - second[i]
+    at_start: Interval = if i == 0 { 0 } else { first[i - 1] - second[i - 1] }
+    in_lap = (at_end - at_start).abs()
+    shift = if in_lap >= at_end.abs() {
+      Shift { lap: i + 1, measure: :lap_time, size: in_lap }
+    } else {
+      Shift { lap: i + 1, measure: :elapsed_time, size: at_end.abs() }
+    }
+
+    if shift.size > (largest?.size else 0) { largest = shift }
+  }
+
+  largest
+}
+
+spec fn size_of(shift: Shift?) -> Int {
+  if shift is some(found) { found.size.units } else { 0 }
+}
+
+// Both runs end the same way in the same lap, and no lap time or elapsed time differs by more than
+// the tolerance. A lap with a stall is timed up to the stall.
+spec fn runs_agree(first: Run, second: Run, tolerance: Tolerance) -> Bool {
+  first.crossings.size == second.crossings.size
+    and (first.stall is none) == (second.stall is none)
+    and every i in 0..times_of(first).size {
+      moved_at_most(times_of(first), times_of(second), i, tolerance.units)
+    }
+}
+
+spec fn times_of(run: Run) -> [Instant] {
+  if run.stall is some(stall) { run.crossings + [stall.time] } else { run.crossings }
+}
+
+spec fn moved_at_most(first: [Instant], second: [Instant], i: Int, nanoseconds: Int) -> Bool {
+  -nanoseconds <= lap_time(first, i) - lap_time(second, i) <= nanoseconds
+    and -nanoseconds <= elapsed(first, i) - elapsed(second, i) <= nanoseconds
+}
+
+spec fn lap_time(times: [Instant], i: Int) -> Int { elapsed(times, i) - elapsed(times, i - 1) }
+
+spec fn elapsed(times: [Instant], i: Int) -> Int {
+  if 0 <= i < times.size { times[i].units } else { 0 }
+}

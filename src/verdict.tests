@@ -1,0 +1,42 @@
+import ./plans { pursuit }
+import ./schedule { Stage }
+
+fn finish(crossings: List<Instant>) -> Run { Run { crossings, stall: none } }
+
+fn stall_at(crossings: List<Instant>, time: Instant) -> Run {
+  Run { crossings, stall: Stall { cause: :slowed, time, meters: 300.0, place: :first_bend } }
+}
+
+test "a difference of exactly the tolerance passes, and a nanosecond more doesn't" {
+  expect judge(finish([20, 35]), finish([20, 35.001]), 0.001) == :finished([20, 35.001])
+  expect judge(finish([20, 35]), finish([20, 35.001000001]), 0.001)
+    == :rejected(:times(Shift { lap: 2, measure: :lap_time, size: 0.001000001 }))
+  expect judge(finish([20]), finish([20]), 0) == :finished([20])
+}
+
+test "a lap time can move too far although neither of its crossings does" {
+  expect judge(finish([20, 35]), finish([19.9992, 35.0008]), 0.001)
+    == :rejected(:times(Shift { lap: 2, measure: :lap_time, size: 0.0016 }))
+}
+
+test "small differences can't add up in the finishing time" {
+  expect judge(finish([20, 35]), finish([20.0008, 35.0016]), 0.001)
+    == :rejected(:times(Shift { lap: 2, measure: :elapsed_time, size: 0.0016 }))
+}
+
+test "runs that end differently are rejected, whatever the tolerance" {
+  expect judge(finish([20]), stall_at([], 20), 1000) is :rejected(:endings(_, _))
+  expect judge(stall_at([], 20), finish([20]), 1000) is :rejected(:endings(_, _))
+  expect judge(stall_at([], 20), stall_at([20], 20), 1000) is :rejected(:endings(_, _))
+}
+
+test "the time of a stall is held to the tolerance too" {
+  expect judge(stall_at([20], 30), stall_at([20], 30.001), 0.001) is :stalled(_, _)
+  expect judge(stall_at([20], 30), stall_at([20], 30.002), 0.001) is :rejected(:times(_))
+}
+
+test "a pursuit passes with a short step, and is rejected with a long one" {
+  plan = pursuit(950.0, [Stage { from: 12, watts: 480.0 }])
+  expect assess(plan, 0.01, 0.001) == :finished(simulate_ride(plan, 0.01, :halved).crossings)
+  expect assess(plan, 1, 0.001) is :rejected(:times(_))
+}
