@@ -1,0 +1,130 @@
+// Reads a coach's plan: a line of `NAME VALUE` for each figure, and of `power SECONDS WATTS` for
+// each stage of the schedule. A # begins a comment.
+
+import ./cornering { Height }
+import ./motion { AirDensity, DragArea, Force, Mass, Rider, RollingResistance, Watts }
+import ./ride { Plan }
+import ./schedule { RaceTime, Schedule, Seconds, Stage }
+import ./track { BendLength, Distance, Meters, StraightLength, Track }
+
+pub table Figure     | default: Str? | allowed: Str {
+  distance_m         | none          | "0.001 to 100000, with at most 3 decimals"
+  straight_m         | none          | "0 to 100000, with at most 3 decimals"
+  bend_m             | none          | "20 to 100000, with at most 3 decimals"
+  mass_kg            | none          | "10 to 1000"
+  drag_area_m2       | none          | "0 to 10"
+  rolling_resistance | none          | "0 to 1"
+  max_force_n        | none          | "0 to 100000"
+  air_density_kg_m3  | "1.2"         | "0 to 10"
+  center_of_mass_m   | "1"           | "0 to 2"
+}
+
+pub type Problem =
+  | unknown_name(Text)
+  | missing(Figure)
+  | repeated(Figure)
+  | bad_value(Figure)
+  | no_power
+  | bad_power
+  | first_power_is_late
+  | power_out_of_order
+
+// The line is none where the mistake is that something is missing.
+pub data Mistake { line: Int?, problem: Problem }
+
+pub fn Mistake.message(self) -> Text {
+  what: Text = match @problem {
+    :unknown_name(name) => {
+      names = Figure.all.map(figure => figure.name).join(", ")
+      "unknown name '{name}'. The names are {names} and power"
+    }
+    :missing(figure) => "{figure.name} is missing"
+    :repeated(figure) => "{figure.name} is given twice"
+    :bad_value(figure) => "{figure.name} needs one number from {figure.allowed}"
+    :no_power => "there is no schedule. Add a line such as 'power 0 450'"
+    :bad_power => "expected 'power SECONDS WATTS', with 0 to 1000000 seconds (at most 6 decimals) and 0 to 100000 watts"
+    :first_power_is_late => "the first power line must be at 0 seconds"
+    :power_out_of_order => "each power line must be at a later time than the one before"
+  }
+
+  if @line is some(line) { "line {line}: {what}" } else { what }
+}
+
+pub fn parse(text: Str) -> Plan {
+  var figures = Figures {}
+  var schedule: Schedule? = none
+  for index, content in text.trim_prefix("\u{feff}").lines() {
+    line = index + 1
+    words = content.cut('#').0.words().list()
+    name = words.first() else continue
+    if name == "power" {
+      stage = parse_stage(words[1..]) else fail Mistake { line, problem: :bad_power }
+      add_stage(edit schedule, stage, line)
+    } else {
+      figure = Figure.from_name(name) else fail Mistake { line, problem: :unknown_name(name) }
+      [_, value] = words else fail Mistake { line, problem: :bad_value(figure) }
+      if figures.given.has(figure) { fail Mistake { line, problem: :repeated(figure) } }
+      figures.given[figure] = Entry { line, value }
+    }
+  }
+
+  Plan {
+    distance: figures.length(:distance_m, it => Distance.of(it)),
+    track: Track {
+      straight: figures.length(:straight_m, it => StraightLength.of(it)),
+      bend: figures.length(:bend_m, it => BendLength.of(it)),
+    },
+    rider: Rider {
+      mass: figures.number(:mass_kg, it => Mass.of(it)),
+      drag_area: figures.number(:drag_area_m2, it => DragArea.of(it)),
+      rolling_resistance: figures.number(:rolling_resistance, it => RollingResistance.of(it)),
+      max_force: figures.number(:max_force_n, it => Force.of(it)),
+      air_density: figures.number(:air_density_kg_m3, it => AirDensity.of(it)),
+      height: figures.number(:center_of_mass_m, it => Height.of(it)),
+    },
+    schedule: schedule else fail Mistake { line: none, problem: :no_power },
+  }
+}
+
+fn parse_stage(words: [Str]) -> Stage? {
+  [from, watts] = words else return none
+  Stage { from: try RaceTime.of(try Seconds.read(from)), watts: try Watts.of(try watts.to_float()) }
+}
+
+fn add_stage(edit schedule: Schedule?, stage: Stage, line: Int) {
+  if edit schedule is some(so_far) {
+    if not so_far.add(stage) { fail Mistake { line, problem: :power_out_of_order } }
+  } else {
+    if stage.from != 0 { fail Mistake { line, problem: :first_power_is_late } }
+    schedule = Schedule.new(stage.watts)
+  }
+}
+
+type Entry { line: Int?, value: Text }
+type Figures { given: Map<Figure, Entry> = Map() }
+
+fn Figures.entry(self, figure: Figure) -> Entry {
+  if @given.get(figure) is some(entry) { return entry }
+  Entry {
+    line: none,
+    value: figure.default else fail Mistake { line: none, problem: :missing(figure) },
+  }
+}
+
+fn Figures.length<T>(self, figure: Figure, in_range: fn(Meters) -> T?) -> T {
+  entry = @entry(figure)
+  if Meters.read(entry.value) is some(length) and take in_range(length) is some(checked) {
+    return checked
+  }
+
+  fail Mistake { line: entry.line, problem: :bad_value(figure) }
+}
+
+fn Figures.number<T>(self, figure: Figure, in_range: fn(F64) -> T?) -> T {
+  entry = @entry(figure)
+  if entry.value.to_float() is some(number) and take in_range(number) is some(checked) {
+    return checked
+  }
+
+  fail Mistake { line: entry.line, problem: :bad_value(figure) }
+}
