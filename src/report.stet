@@ -1,0 +1,103 @@
+// Words a verdict for the coach.
+
+import unicode
+import ./ride { Instant, Run, Stall, stall_speed, start_allowance }
+import ./track { Meters }
+import ./verdict { Disagreement, Tolerance }
+
+// Both are in milliseconds.
+pub data Split { lap_time: Int, elapsed: Int }
+
+// Rounds each crossing, and then subtracts, so that the lap times add up to the elapsed times.
+pub fn splits(crossings: [Instant]) -> List<Split> {
+  claim result.size == crossings.size
+  claim every i in 0..result.size {
+    -500_000 <= result[i].elapsed * 1_000_000 - crossings[i].units <= 500_000
+  }
+
+  claim every i in 0..result.size {
+    result[..i + 1].sum(split => split.lap_time) == result[i].elapsed
+  }
+
+  var done = List<Split>(), previous = 0
+  for at, crossing in crossings {
+    invariant done.size == at and done.sum(split => split.lap_time) == previous
+    invariant every i in 0..at {
+      -500_000 <= done[i].elapsed * 1_000_000 - crossings[i].units <= 500_000
+    }
+
+    invariant every i in 0..at {
+      done[..i + 1].sum(split => split.lap_time) == done[i].elapsed
+    }
+
+    elapsed = milliseconds(crossing)
+    done.push(Split { lap_time: elapsed - previous, elapsed })
+    previous = elapsed
+  }
+
+  done
+}
+
+pub fn finish(lap_ends: [Meters], crossings: [Instant]) -> Text {
+  require crossings.size == lap_ends.size, crossings.size > 0
+
+  last = crossings.size - 1
+  time = clock(milliseconds(crossings[last]))
+  "{lap_table(lap_ends, crossings)}\nFinished {meters(lap_ends[last])} m in {time}\n"
+}
+
+pub fn stall(lap_ends: [Meters], crossings: [Instant], found: Stall) -> Text {
+  laps: Text = if crossings.is_empty() { "" } else { "{lap_table(lap_ends, crossings)}\n" }
+  cause = match found.cause {
+    :slowed => "The rider slowed to below {stall_speed} m/s."
+    :never_got_going => "The rider didn't reach {stall_speed} m/s within {start_allowance} s."
+  }
+
+  "{laps}Stalled {stall_location(crossings.size + 1, found)}.\n{cause} There is no finishing time.\n"
+}
+
+pub fn rejection(disagreement: Disagreement, tolerance: Tolerance) -> Text {
+  reason = match disagreement {
+    :endings(whole, halved) =>
+      "the rider {ending(whole)}, but with the step halved {ending(halved)}"
+    :times(shift) => {
+      what = match shift.measure {
+        :lap_time => "the time for lap {shift.lap}"
+        :elapsed_time => "the elapsed time at lap {shift.lap}"
+      }
+
+      size = shift.size.text().without_trailing_zeros()
+      limit = tolerance.text().without_trailing_zeros()
+      "halving the step moved {what} by {size} s, and the tolerance is {limit} s"
+    }
+  }
+
+  "rejected as numerically unreliable: {reason}. Try a smaller --step"
+}
+
+fn ending(run: Run) -> Text {
+  found = run.stall else return "finished"
+  "stalled {stall_location(run.crossings.size + 1, found)}"
+}
+
+fn stall_location(lap: Int, found: Stall) -> Text {
+  time = clock(milliseconds(found.time))
+  "in {found.place.description} of lap {lap}, {found.meters.to_fixed(1)} m from the start, at {time}"
+}
+
+fn lap_table(lap_ends: [Meters], crossings: [Instant]) -> Text {
+  var rows: List<List<Text>> = [["Lap", "Distance (m)", "Lap time (s)", "Elapsed"]]
+  for i, split in splits(crossings) {
+    rows.push(["{i + 1}", meters(lap_ends[i]), seconds(split.lap_time), clock(split.elapsed)])
+  }
+
+  unicode.format_table(rows, [:right, :right, :right, :right])
+}
+
+fn milliseconds(time: Instant) -> Int { (time.units + 500_000) / 1_000_000 }
+
+fn meters(length: Meters) -> Text { length.text().without_trailing_zeros() }
+
+fn seconds(ms: Int) -> Text { "{ms / 1000}.{(ms % 1000).zero_pad(3)}" }
+
+fn clock(ms: Int) -> Text { "{ms / 60_000}:{seconds(ms % 60_000).pad_start(6, '0')}" }

@@ -1,0 +1,44 @@
+import ./verdict { Shift }
+
+const in_a_bend = Stall { cause: :slowed, time: 75.0004, meters: 301.26, place: :first_bend }
+
+expect clock(0) == "0:00.000"
+expect clock(milliseconds(59.9995)) == "1:00.000"
+expect clock(milliseconds(59.999499999)) == "0:59.999"
+expect clock(3_605_007) == "60:05.007"
+
+test "lap times add up, even where each would round down alone" {
+  expect finish([250, 500, 612.5], [20.0004, 40.0008, 60.0012]) == """
+    Lap  Distance (m)  Lap time (s)   Elapsed
+      1           250        20.000  0:20.000
+      2           500        20.001  0:40.001
+      3         612.5        20.000  1:00.001
+
+    Finished 612.5 m in 1:00.001
+
+    """
+}
+
+test "a stall report has the completed laps, and says where it happened" {
+  expect stall([250, 500], [30], in_a_bend) == """
+    Lap  Distance (m)  Lap time (s)   Elapsed
+      1           250        30.000  0:30.000
+
+    Stalled in the first bend of lap 2, 301.3 m from the start, at 1:15.000.
+    The rider slowed to below 1 m/s. There is no finishing time.
+
+    """
+}
+
+test "a rejection says what moved" {
+  expect rejection(:times(Shift { lap: 3, measure: :lap_time, size: 0.0025 }), 0.001)
+    == "rejected as numerically unreliable: halving the step moved the time for lap 3 by 0.0025 s, "
+      + "and the tolerance is 0.001 s. Try a smaller --step"
+}
+
+test "a rejection says where a doubtful stall was, and gives no finishing time" {
+  finished = Run { crossings: [30, 80], stall: none }
+  expect rejection(:endings(finished, Run { crossings: [30], stall: in_a_bend }), 0.001)
+    == "rejected as numerically unreliable: the rider finished, but with the step halved stalled "
+      + "in the first bend of lap 2, 301.3 m from the start, at 1:15.000. Try a smaller --step"
+}
