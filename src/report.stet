@@ -43,7 +43,7 @@ pub fn finish(lap_ends: [Meters], crossings: [Instant]) -> Text {
 
   last = crossings.size - 1
   time = clock(milliseconds(crossings[last]))
-  "{lap_table(lap_ends, crossings)}\nFinished {meters(lap_ends[last])} m in {time}\n"
+  "{lap_table(lap_ends, crossings)}\nFinished {meters(lap_ends[last])} m in {time}"
 }
 
 pub fn stall(lap_ends: [Meters], crossings: [Instant], found: Stall) -> Text {
@@ -53,7 +53,7 @@ pub fn stall(lap_ends: [Meters], crossings: [Instant], found: Stall) -> Text {
     :never_got_going => "The rider didn't reach {stall_speed} m/s within {start_allowance} s."
   }
 
-  "{laps}Stalled {stall_location(crossings.size + 1, found)}.\n{cause} There is no finishing time.\n"
+  "{laps}Stalled {stall_location(crossings.size + 1, found)}.\n{cause} There is no finishing time."
 }
 
 pub fn rejection(disagreement: Disagreement, tolerance: Tolerance) -> Text {

@@ -15,7 +15,6 @@ test "lap times add up, even where each would round down alone" {
       3         612.5        20.000  1:00.001
 
     Finished 612.5 m in 1:00.001
-
     """
 }
 
@@ -26,7 +25,6 @@ test "a stall report has the completed laps, and says where it happened" {
 
     Stalled in the first bend of lap 2, 301.3 m from the start, at 1:15.000.
     The rider slowed to below 1 m/s. There is no finishing time.
-
     """
 }
 

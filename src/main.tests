@@ -1,0 +1,78 @@
+// These tests run the real main on a simulated machine.
+import server/scenarios { CommandResult, run_command }
+
+const figures = """
+  distance_m 600
+  straight_m 52.7
+  bend_m 72.3
+  mass_kg 82
+  drag_area_m2 0.19
+  rolling_resistance 0.002
+  max_force_n 450
+  air_density_kg_m3 1.2  # at sea level
+  center_of_mass_m 1
+  """
+
+const steady = figures + "\npower 0 1000\npower 12 490\n"
+
+fn with_tool(scene: fn()) {
+  files: [(Str, [u8])] = [("steady.plan", steady)]
+  scenarios.run(main, autostart: false, files: files, scene)
+}
+
+test "a finished ride prints its laps, from a file or standard input" with scenarios {
+  with_tool(() => {
+    expected = """
+      Lap  Distance (m)  Lap time (s)   Elapsed
+        1           250        19.825  0:19.825
+        2           500        15.697  0:35.522
+        3           600         6.194  0:41.716
+
+      Finished 600 m in 0:41.716
+
+      """
+
+    expect run_command("steady.plan") == CommandResult { stdout: expected }
+    expect run_command("-", input: steady) == CommandResult { stdout: expected }
+  })
+}
+
+test "a stall is reported with its place, and no finishing time" with scenarios {
+  with_tool(() => {
+    expect run_command("-", input: "{figures}\npower 0 0") == CommandResult {
+      exit_code: 1,
+      stdout: "Stalled in the home straight of lap 1, 0.0 m from the start, at 0:10.000.\n"
+        + "The rider didn't reach 1 m/s within 10 s. There is no finishing time.\n",
+    }
+
+    coasted = run_command("-", input: "{figures}\npower 0 200\npower 5 0")
+    expect coasted.exit_code == 1 and coasted.stderr == ""
+    expect coasted.stdout.contains("Stalled in the first bend of lap 2, ")
+    expect not coasted.stdout.contains("Finished")
+  })
+}
+
+test "an unreliable run prints no laps, and passes with a looser tolerance" with scenarios {
+  with_tool(() => {
+    rejected = run_command("steady.plan --step 1")
+    expect rejected.exit_code == 3 and rejected.stdout == ""
+    expect rejected.stderr.starts_with("pursuit: rejected as numerically unreliable: halving")
+    expect run_command("steady.plan --step 1 --tolerance 0.1").exit_code == 0
+  })
+}
+
+test "bad input is refused" with scenarios {
+  with_tool(() => {
+    expect run_command("-", input: "{steady}mass_kg 70")
+      == CommandResult { exit_code: 2, stderr: "pursuit: line 12: mass_kg is given twice\n" }
+    expect run_command("-", input: "")
+      == CommandResult { exit_code: 2, stderr: "pursuit: distance_m is missing\n" }
+    expect run_command("none")
+      == CommandResult { exit_code: 2, stderr: "pursuit: \"none\": no such file or folder\n" }
+
+    for options in ["--step 0", "--step 11", "--step x", "--tolerance -1"] {
+      refused = run_command("steady.plan {options}")
+      expect refused.exit_code == 2 and refused.stdout == ""
+    }
+  })
+}

@@ -1,0 +1,36 @@
+#!/bin/sh
+# Runs the built program, $PROGRAM, to each exit code and on a long ride.
+set -eu
+
+expect_exit() {
+  expected=$1
+  shift
+  code=0
+  "$PROGRAM" "$@" > out 2> err || code=$?
+  [ "$code" = "$expected" ] || { echo "$*: expected exit $expected, got $code: $(cat err)"; exit 1; }
+}
+
+# Prints a plan for this distance, without its schedule.
+figures() {
+  printf 'distance_m %s\nstraight_m 52.7\nbend_m 72.3\nmass_kg 82\n' "$1"
+  printf 'drag_area_m2 0.19\nrolling_resistance 0.002\nmax_force_n 450\n'
+}
+
+{ figures 4000; printf 'power 0 1000\npower 12 490\npower 220 520\n'; } > pursuit.plan
+expect_exit 0 pursuit.plan
+grep -qx 'Finished 4000 m in 4:11.545' out
+expect_exit 3 pursuit.plan --step 1
+[ ! -s out ]
+expect_exit 2 missing.plan
+
+sed 's/220 520/60 0/' pursuit.plan | expect_exit 1 -
+grep -qx 'Stalled in the second bend of lap 8, 1926.3 m from the start, at 4:25.784.' out
+
+# The longest distance, with a change of power every 0.01 s, must match one steady stage.
+{ figures 100000; echo 'power 0 400'; } > steady.plan
+{ figures 100000; awk 'BEGIN { for (i = 0; i < 700000; i++) printf "power %.2f 400\n", i / 100 }'; } > long.plan
+expect_exit 0 steady.plan
+mv out steady.out
+expect_exit 0 long.plan
+cmp out steady.out
+grep -q '^400  *100000 ' out
