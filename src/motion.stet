@@ -27,14 +27,33 @@ pub data Motion { seconds: F64, start_speed: Speed, end_speed: Speed, wheel_rati
 
 // Returns how the rider moves over a step, in a bend of this radius or else on a straight.
 pub fn Rider.motion(self, speed: Speed, watts: Watts, seconds: F64, bend: Radius?) -> Motion {
-  // The lean belongs to the middle of the step, so a first pass estimates the speed there.
-  lean = if bend is some(radius) {
-    estimate = @speed_after(speed, watts, seconds, lean_in_bend(speed, radius, @height))
-    lean_in_bend((speed + estimate) / 2.0, radius, @height)
-  } else {
-    upright
+  radius = bend else return @motion_at_lean(speed, watts, seconds, upright)
+
+  // The lean belongs to the middle of the step, so a first pass estimates the speed at its end.
+  estimate = @speed_after(speed, watts, seconds, lean_in_bend(speed, radius, @height))
+  var found = @motion_at_lean(speed, watts, seconds, @lean_between(speed, estimate, radius))
+  if found.end_speed >= estimate - lean_speed_slack { return found }
+
+  // Over a long step the estimate can be so high that the load on the tires would stop the rider.
+  // The end speed that agrees with its own lean is then found by bisection.
+  var low = 0.0, high: F64 = estimate
+  while high - low > lean_speed_slack {
+    guess = (low + high) / 2.0
+    found = @motion_at_lean(speed, watts, seconds, @lean_between(speed, guess, radius))
+    if found.end_speed < guess { high = guess } else { low = guess }
   }
 
+  found
+}
+
+// An error of this many m/s in the speed makes no difference that matters to the lean.
+const lean_speed_slack = 0.001
+
+fn Rider.lean_between(self, start_speed: Speed, end_speed: Speed, radius: Radius) -> Lean {
+  lean_in_bend((start_speed + end_speed) / 2.0, radius, @height)
+}
+
+fn Rider.motion_at_lean(self, speed: Speed, watts: Watts, seconds: F64, lean: Lean) -> Motion {
   end_speed = @speed_after(speed, watts, seconds, lean)
   Motion { seconds, start_speed: speed, end_speed, wheel_ratio: lean.wheel_ratio }
 }

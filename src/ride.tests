@@ -136,3 +136,9 @@ test "any ride either completes every lap, or stalls in the lap after its last c
     expect done == lap_ends.size
   }
 }
+
+test "a long step from rest in a tight bend isn't mistaken for a stall" {
+  rider = Rider { ..frictionless, mass: 10.0, rolling_resistance: 0.05, height: 2.0 }
+  plan = Plan { ..pursuit(100_000.0, [], rider), track: Track { straight: 0, bend: 20 } }
+  expect simulate_ride(Plan { ..plan, distance: 30 }, 10, each(Steps.all)).stall is none
+}
