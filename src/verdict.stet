@@ -42,11 +42,17 @@ pub fn judge(whole: Run, halved: Run, tolerance: Tolerance) -> Verdict {
     return :rejected(:times(shift))
   }
 
-  if halved.stall is some(stall) {
-    :stalled(halved.crossings, stall)
-  } else {
-    :finished(halved.crossings)
+  stall = halved.stall else return :finished(halved.crossings)
+  if whole.stall is some(other) and failed_start_moved(other, stall) {
+    return :rejected(:endings(whole, halved))
   }
+
+  :stalled(halved.crossings, stall)
+}
+
+// A start always fails at the same time, so only its place shows whether the runs agree.
+fn failed_start_moved(whole: Stall, halved: Stall) -> Bool {
+  halved.cause is :never_got_going and (whole.meters - halved.meters).abs() > 0.05
 }
 
 // When each lap that the rider began came to an end, at the line or in a stall.
@@ -94,10 +100,14 @@ spec fn size_of(shift: Shift?) -> Int {
 }
 
 // Both runs end the same way in the same lap, and no lap time or elapsed time differs by more than
-// the tolerance. A lap with a stall is timed up to the stall.
+// the tolerance. A lap with a stall is timed up to the stall, and a failed start is placed to 5 cm.
 spec fn runs_agree(first: Run, second: Run, tolerance: Tolerance) -> Bool {
   first.crossings.size == second.crossings.size
     and (first.stall is none) == (second.stall is none)
+    and not (first.stall is some(a)
+      and second.stall is some(b)
+      and b.cause is :never_got_going
+      and (a.meters - b.meters).abs() > 0.05)
     and every i in 0..times_of(first).size {
       moved_at_most(times_of(first), times_of(second), i, tolerance.units)
     }

@@ -1,3 +1,4 @@
+import ./motion { Rider }
 import ./plans { pursuit }
 import ./schedule { Stage }
 
@@ -39,4 +40,18 @@ test "a pursuit passes with a short step, and is rejected with a long one" {
   plan = pursuit(950.0, [Stage { from: 12, watts: 480.0 }])
   expect assess(plan, 0.01, 0.001) == :finished(simulate_ride(plan, 0.01, :halved).crossings)
   expect assess(plan, 1, 0.001) is :rejected(:times(_))
+}
+
+test "a failed start is rejected if the runs put it in different places" {
+  rider = Rider {
+    ..plans.pursuiter,
+    drag_area: 10.0,
+    air_density: 10.0,
+    rolling_resistance: 0.0,
+    max_force: 5.0,
+  }
+
+  plan = pursuit(500.0, [], rider)
+  expect assess(plan, 10, 0.001) is :rejected(:endings(_, _))
+  expect assess(plan, 0.01, 0.001) is :stalled(_, stall) and stall.meters.is_near(2.1, 0.05)
 }
