@@ -9,8 +9,10 @@ pub type DragArea = F64 where 0.0 <= it <= 10.0
 pub type AirDensity = F64 where 0.0 <= it <= 10.0
 pub type RollingResistance = F64 where 0.0 <= it <= 1.0
 pub type Force = F64 where 0.0 <= it <= 100_000.0
-pub type Watts = F64 where 0.0 <= it <= max_watts
-const max_watts = 100_000.0
+pub type Watts = F64 where 0.0 <= it <= 100_000.0
+
+// With this much power, the maximum force is the only limit at any speed.
+const unlimited_watts = 1e12
 
 // The rider and bike together, and the air that they ride through, in SI units.
 pub data Rider {
@@ -26,7 +28,7 @@ pub data Rider {
 pub data Motion { seconds: F64, start_speed: Speed, end_speed: Speed, wheel_ratio: F64 }
 
 // Returns how the rider moves over a step, in a bend of this radius or else on a straight.
-pub fn Rider.motion(self, speed: Speed, watts: Watts, seconds: F64, bend: Radius?) -> Motion {
+pub fn Rider.motion(self, speed: Speed, watts: F64, seconds: F64, bend: Radius?) -> Motion {
   radius = bend else return @motion_at_lean(speed, watts, seconds, upright)
 
   // The lean belongs to the middle of the step, so a first pass estimates the speed at its end.
@@ -53,7 +55,7 @@ fn Rider.lean_between(self, start_speed: Speed, end_speed: Speed, radius: Radius
   lean_in_bend((start_speed + end_speed) / 2.0, radius, @height)
 }
 
-fn Rider.motion_at_lean(self, speed: Speed, watts: Watts, seconds: F64, lean: Lean) -> Motion {
+fn Rider.motion_at_lean(self, speed: Speed, watts: F64, seconds: F64, lean: Lean) -> Motion {
   end_speed = @speed_after(speed, watts, seconds, lean)
   Motion { seconds, start_speed: speed, end_speed, wheel_ratio: lean.wheel_ratio }
 }
@@ -69,7 +71,7 @@ pub fn Rider.seconds_until_full_power(
 ) -> F64? {
   if speed * @max_force >= watts { return none }
 
-  at_max_force = @motion(speed, max_watts, seconds, bend)
+  at_max_force = @motion(speed, unlimited_watts, seconds, bend)
   drive = @max_force * at_max_force.wheel_ratio
   first = drive * speed
   last = drive * at_max_force.end_speed
@@ -83,7 +85,7 @@ pub fn Rider.seconds_until_full_power(
 //
 // An explicit method would overshoot at a standing start, where watts / speed has no bound. Here
 // the drive's work over a step can't exceed watts × seconds, however long the step is.
-fn Rider.speed_after(self, speed: Speed, watts: Watts, seconds: F64, lean: Lean) -> Speed {
+fn Rider.speed_after(self, speed: Speed, watts: F64, seconds: F64, lean: Lean) -> Speed {
   drag_factor = 0.5 * @air_density * @drag_area
 
   // Forces at the tires act over the wheels' longer path, so they count for more at the body.

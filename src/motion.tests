@@ -67,3 +67,11 @@ test "the part of a motion up to a distance covers that distance" (
   part = motion.until_distance(meters) else panic("it gets that far")
   expect part.distance().is_near(meters, 1e-9)
 }
+
+test "full power takes over when force times speed reaches it" {
+  rider = Rider { ..frictionless, max_force: each(400.0, 100_000.0) }
+  seconds = rider.seconds_until_full_power(0.0, 800.0, 1.0, none) else panic("it's within 1 s")
+  expect (rider.max_force * rider.max_force / 80.0 * seconds).is_near(800.0, 1e-9)
+  expect rider.seconds_until_full_power(0.0, 800.0, seconds / 2.0, none) is none
+  expect rider.seconds_until_full_power(3.0, 800.0, 1.0, none) is none
+}
