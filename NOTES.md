@@ -6,9 +6,16 @@
 - **Leaning needs the height of the body, which the coach doesn't give.** It's an optional figure, 1 m by default.
 
 ## Rules that must always hold
-1. I never get times that halving the step moves by more than my tolerance, and a run that stays within it is never rejected.
+1. I never get times that halving the step moves by more than my tolerance, and a ride that both runs finish within it is never rejected.
 2. A rider who stalls gets no finishing time, and I'm told where it happened.
 3. The laps cover exactly the race distance, and the printed lap times add up to the printed finishing time.
 4. The rider rides the power that I planned for each moment, and never gains energy that the plan didn't supply.
 5. In a bend the body's path is never longer than the wheels', and the tires never press less than on a straight.
 6. A mistake in my plan is refused, and never guessed at.
+
+## Other rules
+- A plan's first mistake is the only one reported. Mistakes of form come before values that are missing or out of range.
+- A length with more than 3 decimals is refused, not rounded. So 4000 m on a track of 333.332 m ends with a thirteenth lap of 16 mm.
+- Lap times are differences of rounded elapsed times, so identical laps can differ by a millisecond.
+- A rider who reaches the finish at the very moment of a stall has finished.
+- A rejection names the time that moved most.
