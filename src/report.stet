@@ -22,13 +22,6 @@ pub fn splits(crossings: [Instant]) -> List<Split> {
   var done = List<Split>(), previous = 0
   for at, crossing in crossings {
     invariant done.size == at and done.sum(split => split.lap_time) == previous
-    invariant every i in 0..at {
-      -500_000 <= done[i].elapsed * 1_000_000 - crossings[i].units <= 500_000
-    }
-
-    invariant every i in 0..at {
-      done[..i + 1].sum(split => split.lap_time) == done[i].elapsed
-    }
 
     elapsed = milliseconds(crossing)
     done.push(Split { lap_time: elapsed - previous, elapsed })

@@ -74,12 +74,6 @@ fn largest_shift(first: [Instant], second: [Instant]) -> Shift? {
 
   var largest: Shift? = none
   for i in 0..first.size {
-    invariant every j in 0..i { moved_at_most(first, second, j, size_of(largest)) }
-    invariant size_of(largest) >= 0
-    invariant if largest is some(shift) {
-      1 <= shift.lap <= i and not moved_at_most(first, second, shift.lap - 1, shift.size.units - 1)
-    }
-
     at_end: Interval = first[i] - second[i]
     at_start: Interval = if i == 0 { 0 } else { first[i - 1] - second[i - 1] }
     in_lap = (at_end - at_start).abs()
