@@ -3,8 +3,9 @@ import io
 import system
 import ./plan_file
 import ./report
+import ./ride { Plan }
 import ./schedule { StepSize }
-import ./verdict { Tolerance }
+import ./verdict { Tolerance, Verdict }
 
 const exit_finished: u8 = 0
 const exit_stalled: u8 = 1
@@ -23,6 +24,28 @@ Options is cli.Cli {
 }
 
 fn main() -> u8 {
+  // The one ride that's assessed is the plan as it was read, with the coach's step and tolerance.
+  claim verdict.assess.calls.size <= 1
+  claim before verdict.assess(plan, step, tolerance) {
+    (last plan_file.parse returned parsed and identical(plan, parsed))
+      and last cli.read<Options> returned options
+      and (step, tolerance) == (options.step, options.tolerance)
+  }
+
+  // Apart from the help, all that's printed is the report on a ride that passed the step check.
+  claim never uses Stdout except [Console.print, cli.read, cli.report]
+  claim before Console.print(text) {
+    any verdict.assess(plan, _, _) returned found { is_report_on(text, plan, found) }
+  }
+
+  claim (result == 0 or result == 1) == (Console.print called)
+
+  // These are the exit codes in README.md.
+  claim (result == 0) == (verdict.assess returned :finished(_))
+  claim (result == 1) == (verdict.assess returned :stalled(_, _))
+  claim (result == 2) == not (verdict.assess called)
+  claim (result == 3) == (verdict.assess returned :rejected(_))
+
   options = cli.read<Options>("pursuit") catch e { return cli.report(e) }
   contents = io.reader_or_stdin(options.plan.path()).read_all() catch e {
     return io.report(exit_bad_input, "pursuit: {e}")
@@ -49,4 +72,13 @@ fn main() -> u8 {
 
 fn complain(code: u8, message: Str) -> u8 {
   io.report(code, "pursuit: {system.unquoted_line(message)}")
+}
+
+spec fn is_report_on(text: Str, plan: Plan, found: Verdict) -> Bool {
+  lap_ends = plan.track.lap_ends(plan.distance)
+  match found {
+    :finished(crossings) => text == report.finish(lap_ends, crossings)
+    :stalled(crossings, stall) => text == report.stall(lap_ends, crossings, stall)
+    :rejected(_) => false
+  }
 }

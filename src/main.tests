@@ -14,6 +14,7 @@ const figures = """
   """
 
 const steady = figures + "\npower 0 1000\npower 12 490\n"
+const example: [u8] = embed "../examples/4km.plan"
 
 fn with_tool(scene: fn()) {
   files: [(Str, [u8])] = [("steady.plan", steady)]
@@ -58,6 +59,31 @@ test "an unreliable run prints no laps, and passes with a looser tolerance" with
     expect rejected.exit_code == 3 and rejected.stdout == ""
     expect rejected.stderr.starts_with("pursuit: rejected as numerically unreliable: halving")
     expect run_command("steady.plan --step 1 --tolerance 0.1").exit_code == 0
+  })
+}
+
+test "the tolerance is the one that the coach gave, to the nanosecond" with scenarios {
+  with_tool(() => {
+    expect run_command("- --step 1 --tolerance 0.01", input: example) == CommandResult {
+      exit_code: 3,
+      stderr: "pursuit: rejected as numerically unreliable: halving the step moved the elapsed time "
+        + "at lap 16 by 0.01188037 s, and the tolerance is 0.01 s. Try a smaller --step\n",
+    }
+
+    expect run_command("- --step 1 --tolerance 0.011880369", input: example).exit_code == 3
+    expect run_command("- --step 1 --tolerance 0.01188037", input: example).exit_code == 0
+  })
+}
+
+test "by default the step is 0.01 s and the tolerance is 0.001 s" with scenarios {
+  with_tool(() => {
+    expect run_command("steady.plan --step 1").stderr.contains("the tolerance is 0.001 s.")
+
+    // With no tolerance at all, the rejection shows the step's effect to the nanosecond.
+    by_default = run_command("steady.plan --tolerance 0")
+    expect by_default.exit_code == 3
+    expect by_default == run_command("steady.plan --tolerance 0 --step 0.01")
+    expect by_default != run_command("steady.plan --tolerance 0 --step 0.02")
   })
 }
 

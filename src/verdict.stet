@@ -17,16 +17,19 @@ pub data Shift { lap: Int, measure: Measure, size: Interval }
 pub type Measure = lap_time | elapsed_time
 
 pub fn assess(plan: Plan, step: StepSize, tolerance: Tolerance) -> Verdict {
+  claim is_fair(
+    result,
+    simulate_ride(plan, step, :whole),
+    simulate_ride(plan, step, :halved),
+    tolerance,
+  )
+
   judge(simulate_ride(plan, step, :whole), simulate_ride(plan, step, :halved), tolerance)
 }
 
 // Gives the halved run's times, which are the more accurate, if the two runs agree.
 pub fn judge(whole: Run, halved: Run, tolerance: Tolerance) -> Verdict {
-  claim (result is :rejected(_)) == not runs_agree(whole, halved, tolerance)
-  claim if result is :finished(crossings) { crossings == halved.crossings }
-  claim if result is :stalled(crossings, stall) {
-    crossings == halved.crossings and halved.stall is some(found) and identical(stall, found)
-  }
+  claim is_fair(result, whole, halved, tolerance)
 
   // A rider who stalls in either run never gets a finishing time, and one who doesn't is never
   // said to have stalled.
@@ -87,6 +90,20 @@ fn largest_shift(first: [Instant], second: [Instant]) -> Shift? {
   }
 
   largest
+}
+
+// The runs are rejected exactly when they disagree. Otherwise the verdict is the halved run.
+spec fn is_fair(verdict: Verdict, whole: Run, halved: Run, tolerance: Tolerance) -> Bool {
+  match verdict {
+    :rejected(_) => not runs_agree(whole, halved, tolerance)
+    :finished(crossings) => runs_agree(whole, halved, tolerance)
+      and crossings == halved.crossings
+      and halved.stall is none
+    :stalled(crossings, stall) => runs_agree(whole, halved, tolerance)
+      and crossings == halved.crossings
+      and halved.stall is some(found)
+      and identical(stall, found)
+  }
 }
 
 spec fn size_of(shift: Shift?) -> Int {
