@@ -53,6 +53,34 @@ test "a stall is reported with its place, and no finishing time" with scenarios 
   })
 }
 
+test "a rider who only just gets under way stalls on slowing down" with scenarios {
+  with_tool(() => {
+    expect run_command("-", input: "{figures}\npower 0 70\npower 1 0") == CommandResult {
+      exit_code: 1,
+      stdout: "Stalled in the home straight of lap 1, 15.9 m from the start, at 0:14.230.\n"
+        + "The rider slowed to below 1 m/s. There is no finishing time.\n",
+    }
+  })
+}
+
+// The longer the effort, the further around the track the rider coasts.
+test "a stall names the part of the track that its distance lies in" with scenarios {
+  with_tool(() => {
+    (effort, place, from, to) = each(
+      ("1", "home straight of lap 1", 0.0, 26.35),
+      ("2", "first bend of lap 1", 26.35, 98.65),
+      ("4", "back straight of lap 1", 98.65, 151.35),
+      ("7", "second bend of lap 1", 151.35, 223.65),
+      ("8.5", "home straight of lap 1", 223.65, 250.0),
+      ("10", "home straight of lap 2", 250.0, 276.35),
+    )
+
+    report = run_command("-", input: "{figures}\npower 0 70\npower {effort} 0").stdout
+    rest = report.cut_text("Stalled in the {place}, ").1 else panic("it says: {report}")
+    expect rest.cut(' ').0.to_float() is some(meters) and from < meters < to
+  })
+}
+
 test "an unreliable run prints no laps, and passes with a looser tolerance" with scenarios {
   with_tool(() => {
     rejected = run_command("steady.plan --step 1")

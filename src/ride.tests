@@ -88,6 +88,32 @@ test "a rider who is still below 1 m/s after 10 s never got going" {
   expect simulate_ride(just_enough, 0.7, :whole).stall is none
 }
 
+// This speeds up at 1 m/s² until `peak`, and then loses 1 m/s each second.
+fn brief_effort(peak: RaceTime) -> Plan {
+  Plan {
+    ..coasting_plan(),
+    schedule: pursuit(100_000.0, [Stage { from: peak, watts: 0.0 }]).schedule,
+  }
+}
+
+test "a rider is under way as soon as they reach 1 m/s, and not before" {
+  size: StepSize = each(0.01, 0.1)
+  steps = each(Steps.all)
+
+  reached = stall_of(simulate_ride(brief_effort(1.000001), size, steps))
+  expect reached.cause == :slowed and reached.time == 1.000002
+
+  fell_short = stall_of(simulate_ride(brief_effort(0.999999), size, steps))
+  expect fell_short.cause == :never_got_going and fell_short.time == 10
+}
+
+test "a rider who holds exactly 1 m/s is under way, and hasn't stalled" {
+  // 80 N for a second gives exactly 1 m/s, in steps that floats hold exactly.
+  rider = Rider { ..frictionless, max_force: 80.0 }
+  plan = Plan { ..pursuit(100_000.0, [Stage { from: 1, watts: 0.0 }], rider), distance: 20 }
+  expect simulate_ride(plan, 0.5, each(Steps.all)) == Run { crossings: [20.5], stall: none }
+}
+
 test "a rider with no power stalls on the line" {
   expect simulate_ride(pursuit(0.0, []), 0.01, :whole) == Run {
     crossings: [],
