@@ -38,6 +38,15 @@ test "in a bend the wheels go further, and the tires cost more speed" {
   expect bend.end_speed < straight.end_speed
 }
 
+test "in a bend, the maximum force works over the wheels' longer path" {
+  motion = Rider { ..frictionless, max_force: 30.0 }.motion(16.0, 100_000.0, 0.1, 23.0)
+  expect motion.wheel_ratio > 1.03
+  expect (40.0 * (motion.end_speed * motion.end_speed - 256.0)).is_near(
+    30.0 * motion.distance(),
+    1e-9,
+  )
+}
+
 test "no step gives more energy than the plan supplied" (
   rider: Rider,
   speed: RidingSpeed,
@@ -74,4 +83,11 @@ test "full power takes over when force times speed reaches it" {
   expect (rider.max_force * rider.max_force / 80.0 * seconds).is_near(800.0, 1e-9)
   expect rider.seconds_until_full_power(0.0, 800.0, seconds / 2.0, none) is none
   expect rider.seconds_until_full_power(3.0, 800.0, 1.0, none) is none
+}
+
+test "in a bend, it's the wheels' speed that decides when full power takes over" {
+  rider = Rider { ..frictionless, max_force: 30.0 }
+  seconds = rider.seconds_until_full_power(16.0, 500.0, 1.0, 23.0) else panic("it's within 1 s")
+  until_then = rider.motion(16.0, 100_000.0, seconds, 23.0)
+  expect (30.0 * until_then.wheel_ratio * until_then.end_speed).is_near(500.0, 0.2)
 }

@@ -86,6 +86,17 @@ test "lap crossings match a model that steps energy along the track" {
   for i, time in run.crossings { expect seconds(time).is_near(expected[i], 0.001) }
 }
 
+// With 30 N the force is the limit almost throughout. With 45 N power takes over in a bend.
+test "a rider who is held to the maximum force in the bends matches the model" {
+  rider = Rider { ..plans.pursuiter, max_force: each(30.0, 45.0) }
+  plan = Plan { ..pursuit(400.0, [], rider), distance: 750 }
+
+  expected = model_crossings(plan)
+  run = simulate_ride(plan, 0.01, :halved)
+  expect run.crossings.size == 3 and expected.size == 3
+  for i, time in run.crossings { expect seconds(time).is_near(expected[i], 0.001) }
+}
+
 test "halving the step cuts the error by about four" {
   plan = pursuit(950.0, [Stage { from: 12, watts: 480.0 }])
   exact = seconds(simulate_ride(plan, 0.002, :whole).crossings[15])

@@ -26,6 +26,9 @@ expect_exit 2 missing.plan
 sed 's/220 520/60 0/' pursuit.plan | expect_exit 1 -
 grep -qx 'Stalled in the second bend of lap 8, 1926.3 m from the start, at 4:25.784.' out
 
+sed 's/max_force_n 450/max_force_n 30/' pursuit.plan | expect_exit 0 -
+grep -qx 'Finished 4000 m in 4:40.127' out
+
 # The longest distance, with a change of power every 0.01 s, must match one steady stage.
 { figures 100000; echo 'power 0 400'; } > steady.plan
 { figures 100000; awk 'BEGIN { for (i = 0; i < 700000; i++) printf "power %.2f 400\n", i / 100 }'; } > long.plan
