@@ -12,10 +12,13 @@ pub type Speed = F64 where 0.0 <= it <= 1e6
 // The height of the center of mass when upright, in meters.
 pub type Height = F64 where 0.0 <= it <= 2.0
 
-pub data Lean {
-  wheel_ratio: F64,  // how far the wheels travel for each meter that the body does
-  tire_load: F64,    // how hard the tires press, as a multiple of the weight
+pub type Lean {
+  pub readonly wheel_ratio: F64,  // how far the wheels travel for each meter that the body does
+  pub readonly tire_load: F64,    // how hard the tires press, as a multiple of the weight
 }
+  // A lean never lengthens the body's path, and never takes weight off the tires.
+  claim 1.0 <= @wheel_ratio <= 1.6
+  claim 1.0 <= @tire_load <= 1e12
 
 pub const upright = Lean { wheel_ratio: 1.0, tire_load: 1.0 }
 
@@ -23,10 +26,6 @@ pub const upright = Lean { wheel_ratio: 1.0, tire_load: 1.0 }
 const balance_rounds = 6
 
 pub fn lean_in_bend(speed: Speed, radius: Radius, height: Height) -> Lean {
-  // A bend never lengthens the body's path, and never takes weight off the tires.
-  claim 1.0 <= result.wheel_ratio <= 1.6
-  claim result.tire_load >= 1.0
-
   // The lean and the radius of the body's path depend on each other, so they're found by iteration.
   var body_radius: F64 = radius
   for _ in 0..balance_rounds {

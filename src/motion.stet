@@ -29,6 +29,12 @@ pub data Motion { seconds: F64, start_speed: Speed, end_speed: Speed, wheel_rati
 
 // Returns how the rider moves over a step, in a bend of this radius or else on a straight.
 pub fn Rider.motion(self, speed: Speed, watts: F64, seconds: F64, bend: Radius?) -> Motion {
+  claim identical(result.start_speed, speed) and identical(result.seconds, seconds)
+
+  // The body's path is never longer than the wheels', and on a straight they're the same.
+  claim 1.0 <= result.wheel_ratio <= 1.6
+  claim if bend is none { result.wheel_ratio == 1.0 }
+
   radius = bend else return @motion_at_lean(speed, watts, seconds, upright)
 
   // The lean belongs to the middle of the step, so a first pass estimates the speed at its end.
