@@ -1,5 +1,7 @@
 // The balance of forces over one time step.
 
+part proofs/energy
+
 import ./cornering { Height, Lean, Speed, gravity, lean_in_bend, upright }
 import ./track { Radius }
 
@@ -34,6 +36,9 @@ pub fn Rider.motion(self, speed: Speed, watts: F64, seconds: F64, bend: Radius?)
   // The body's path is never longer than the wheels', and on a straight they're the same.
   claim 1.0 <= result.wheel_ratio <= 1.6
   claim if bend is none { result.wheel_ratio == 1.0 }
+
+  // The rider gains no energy that the power didn't supply.
+  claim if is_real_step(watts, seconds) { @is_paid_for(result, watts, 1e-9) }
 
   radius = bend else return @motion_at_lean(speed, watts, seconds, upright)
 
@@ -92,6 +97,10 @@ pub fn Rider.seconds_until_full_power(
 // An explicit method would overshoot at a standing start, where watts / speed has no bound. Here
 // the drive's work over a step can't exceed watts × seconds, however long the step is.
 fn Rider.speed_after(self, speed: Speed, watts: F64, seconds: F64, lean: Lean) -> Speed {
+  claim if is_real_step(watts, seconds) {
+    is_at_most(result, @lossless_speed(speed, watts, seconds), 1e-9)
+  }
+
   drag_factor = 0.5 * @air_density * @drag_area
 
   // Forces at the tires act over the wheels' longer path, so they count for more at the body.
@@ -104,6 +113,11 @@ fn Rider.speed_after(self, speed: Speed, watts: F64, seconds: F64, lean: Lean) -
   mean_at_max_force = (momentum + max_drive * seconds) / inertia
   mean_at_full_power =
     (momentum + (momentum * momentum + 4.0 * inertia * watts * seconds).sqrt()) / (2.0 * inertia)
+
+  proof if is_real_step(watts, seconds) {
+    resistance_only_slows(@mass, drag_factor, rolling, speed, seconds)
+    balance_is_paid_for(self, inertia, momentum, max_drive, speed, watts, seconds)
+  }
 
   // Resistance can stop a rider, but can't push them backward.
   max(2.0 * min(mean_at_max_force, mean_at_full_power) - speed, 0.0)
@@ -136,4 +150,22 @@ pub fn Motion.seconds_until_below(self, limit: F64) -> F64? {
   if @end_speed >= limit { return none }
   if @start_speed <= limit { return 0.0 }
   @seconds * (@start_speed - limit) / (@start_speed - @end_speed)
+}
+
+pub spec fn Rider.is_paid_for(self, motion: Motion, watts: F64, rounding: F64) -> Bool {
+  is_at_most(motion.end_speed, @lossless_speed(motion.start_speed, watts, motion.seconds), rounding)
+}
+
+// The speed that the rider would reach if all the work became kinetic energy.
+spec fn Rider.lossless_speed(self, speed: F64, watts: F64, seconds: F64) -> F64 {
+  (speed * speed + 2.0 * watts * seconds / @mass).sqrt()
+}
+
+spec fn is_at_most(speed: F64, limit: F64, rounding: F64) -> Bool {
+  speed <= limit * (1.0 + rounding) + rounding
+}
+
+// This leaves out the look ahead with unlimited power, which the rider never follows.
+pub spec fn is_real_step(watts: F64, seconds: F64) -> Bool {
+  0.0 <= watts <= 100_000.0 and 0.0 <= seconds <= 11.0
 }
