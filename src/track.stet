@@ -1,6 +1,8 @@
 // The oval, and a race on it as the stretches that the rider covers in turn. Lengths are measured
 // where the wheels run, and are whole millimeters so that a race divides into laps exactly.
 
+part proofs/course
+
 import math { pi }
 
 pub type Meters = Decimal(3)
@@ -48,6 +50,8 @@ pub fn Track.lap_ends(self, distance: Distance) -> List<Meters> {
 
 // Lays out a race that starts in the middle of the home straight, as a pursuit does.
 pub fn Track.course(self, distance: Distance) -> List<Stretch> {
+  claim is_course_for(result, @lap_ends(distance))
+
   // Counting in half millimeters keeps the middle of a straight exact.
   half_straight = @straight.units
   bend = 2 * @bend.units
@@ -60,12 +64,34 @@ pub fn Track.course(self, distance: Distance) -> List<Stretch> {
   ]
 
   var course = List<Stretch>(), covered = 0
-  for lap_end in @lap_ends(distance) {
+  lap_ends = @lap_ends(distance)
+  for done, lap_end in lap_ends {
+    invariant covered == if done == 0 { 0 } else { 2 * lap_ends[done - 1].units }
+    invariant laps_in(course) == done
+    invariant if done > 0 { course.size > 0 and course[course.size - 1].ends_lap }
+    invariant is_laid_out(course, lap_ends, covered)
+
     line = 2 * lap_end.units
-    for (place, length) in lap {
+    spec start = covered
+    prove start < line <= start + 4 * half_straight + 2 * bend
+    for at, (place, length) in lap {
+      invariant covered == min(start + lap[..at].sum(part => part.1), line)
+      invariant laps_in(course) == if covered == line { done + 1 } else { done }
+      invariant if covered == line { course.size > 0 and course[course.size - 1].ends_lap }
+      invariant is_laid_out(course, lap_ends, covered)
+
       end = min(covered + length, line)
       if end > covered {
+        spec so_far = course
         course.push(Stretch { place, end: F64(end) / 2000.0, ends_lap: end == line })
+        proof {
+          earlier_stretches_stay(so_far, course[so_far.size], lap_ends)
+          further_is_no_less(start, covered)
+          further_is_no_less(covered, end)
+          further_is_no_less(end, line)
+          prove laps_in(course[..so_far.size]) == done
+          prove is_in_its_lap(course, so_far.size, lap_ends)
+        }
       }
 
       covered = end
@@ -73,4 +99,36 @@ pub fn Track.course(self, distance: Distance) -> List<Stretch> {
   }
 
   course
+}
+
+pub spec fn laps_in(stretches: [Stretch]) -> Int { stretches.count(stretch => stretch.ends_lap) }
+
+// Where a lap ends, in meters from the start. Laps are numbered from 1, so line 0 is the start.
+pub spec fn line_at(lap_ends: [Meters], lap: Int) -> F64 {
+  if 1 <= lap <= lap_ends.size and 0 <= lap_ends[lap - 1].units <= 100_000_000 {
+    F64(2 * lap_ends[lap - 1].units) / 2000.0
+  } else {
+    0.0
+  }
+}
+
+// Where a stretch begins, which is where the one before it ends.
+pub spec fn start_of(course: [Stretch], i: Int) -> F64 {
+  if 1 <= i <= course.size { course[i - 1].end } else { 0.0 }
+}
+
+// Each lap is ended by one stretch, exactly at its line, and nothing comes after the last lap.
+pub spec fn is_course_for(course: [Stretch], lap_ends: [Meters]) -> Bool {
+  laps_in(course) == lap_ends.size
+    and every i in 0..course.size { is_in_its_lap(course, i, lap_ends) }
+}
+
+pub spec fn is_in_its_lap(course: [Stretch], i: Int, lap_ends: [Meters]) -> Bool {
+  require 0 <= i < course.size
+
+  lap = laps_in(course[..i]) + 1
+  line = line_at(lap_ends, lap)
+  lap <= lap_ends.size
+    and 0.0 <= line_at(lap_ends, lap - 1) <= start_of(course, i) <= course[i].end <= line <= 1e5
+    and (not course[i].ends_lap or course[i].end == line)
 }

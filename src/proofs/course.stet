@@ -1,0 +1,24 @@
+// Why a course stays in its laps as it's laid out.
+
+part of track
+
+// The course so far ends this many half millimeters from the start.
+spec fn is_laid_out(course: [Stretch], lap_ends: [Meters], covered: Int) -> Bool {
+  0 <= covered <= 200_000_000
+    and start_of(course, course.size) == F64(covered) / 2000.0
+    and every i in 0..course.size { is_in_its_lap(course, i, lap_ends) }
+}
+
+proof fn earlier_stretches_stay(course: [Stretch], next: Stretch, lap_ends: [Meters]) {
+  require every i in 0..course.size { is_in_its_lap(course, i, lap_ends) }
+  claim every i in 0..course.size { is_in_its_lap(course + [next], i, lap_ends) } by {
+    prove (course + [next])[..i] == course[..i] or identical((course + [next])[..i], course[..i])
+    prove laps_in((course + [next])[..i]) == laps_in(course[..i])
+    prove is_in_its_lap(course, i, lap_ends)
+  }
+}
+
+proof fn further_is_no_less(near: Int, far: Int) {
+  require 0 <= near <= far <= 200_000_000
+  claim 0.0 <= F64(near) / 2000.0 <= F64(far) / 2000.0 <= 100_000.0
+}
