@@ -80,13 +80,18 @@ pub fn Rider.seconds_until_full_power(
   seconds: F64,
   bend: Radius?,
 ) -> F64? {
+  claim if result is some(part) and 0.0 <= seconds <= 11.0 { 0.0 <= part <= seconds + 1e-9 }
+
   if speed * @max_force >= watts { return none }
 
   at_max_force = @motion(speed, unlimited_watts, seconds, bend)
   drive = @max_force * at_max_force.wheel_ratio
   first = drive * speed
   last = drive * at_max_force.end_speed
-  if first < watts < last { seconds * (watts - first) / (last - first) } else { none }
+  prove 0.0 <= first <= 1e12 and 0.0 <= last <= 1e12
+  prove if first < watts < last { 0.0 < watts - first <= last - first }
+  prove if first < watts < last { 0.0 <= (watts - first) / (last - first) <= 1.0 }
+  if first < watts < last { seconds * ((watts - first) / (last - first)) } else { none }
 }
 
 // Takes a step by the implicit midpoint rule. With mean = (speed + result) / 2, it solves
@@ -128,6 +133,8 @@ pub fn Motion.distance(self) -> F64 { @wheel_ratio * (@start_speed + @end_speed)
 // Returns the first part of this motion.
 pub fn Motion.until_time(self, seconds: F64) -> Motion {
   require seconds >= 0.0
+  claim identical(result.start_speed, @start_speed) and identical(result.wheel_ratio, @wheel_ratio)
+  claim if seconds >= @seconds { identical(result, self) } else { result.seconds == seconds }
 
   if seconds >= @seconds { return self }
   share = seconds / @seconds
@@ -136,6 +143,9 @@ pub fn Motion.until_time(self, seconds: F64) -> Motion {
 
 // Returns the part of this motion that covers `meters`, or none if it doesn't get that far.
 pub fn Motion.until_distance(self, meters: F64) -> Motion? {
+  claim (result is none) == (@distance() < meters)
+  claim if result is some(part) and @seconds >= 0.0 { @begins_with(part) }
+
   if @distance() < meters { return none }
   if meters <= 0.0 { return @until_time(0.0) }
 
@@ -147,9 +157,15 @@ pub fn Motion.until_distance(self, meters: F64) -> Motion? {
 
 // Returns when the speed drops below `limit`, or none if the motion ends at or above it.
 pub fn Motion.seconds_until_below(self, limit: F64) -> F64? {
+  claim (result is none) == (@end_speed >= limit)
+
   if @end_speed >= limit { return none }
   if @start_speed <= limit { return 0.0 }
   @seconds * (@start_speed - limit) / (@start_speed - @end_speed)
+}
+
+pub spec fn Motion.begins_with(self, part: Motion) -> Bool {
+  0.0 <= part.seconds <= @seconds and identical(part, @until_time(part.seconds))
 }
 
 pub spec fn Rider.is_paid_for(self, motion: Motion, watts: F64, rounding: F64) -> Bool {

@@ -91,3 +91,10 @@ test "in a bend, it's the wheels' speed that decides when full power takes over"
   until_then = rider.motion(16.0, 100_000.0, seconds, 23.0)
   expect (30.0 * until_then.wheel_ratio * until_then.end_speed).is_near(500.0, 0.2)
 }
+
+// The prover found this: a product that underflowed put the change after the end of the step.
+test "full power takes over within the step, even for a vanishing force" {
+  rider = Rider { ..frictionless, mass: 10.0, max_force: 5.5e-158 }
+  expect rider.seconds_until_full_power(0.0, 2.5e-320, 0.0001, none) is some(seconds)
+    and seconds <= 0.0001
+}

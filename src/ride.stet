@@ -1,9 +1,11 @@
 // One run of the simulation, from the gun to the finish or a stall.
 
+part proofs/progress
+
 import ./cornering { Speed }
 import ./motion { Motion, Rider, Watts }
-import ./schedule { RaceTime, Schedule, StepSize }
-import ./track { Distance, Place, Radius, Stretch, Track }
+import ./schedule { RaceTime, Schedule, Seconds, StepSize }
+import ./track { Distance, Meters, Place, Radius, Stretch, Track, laps_in, line_at, start_of }
 
 // Below this speed, in m/s, a rider has stalled. Stopping dead would be no test, since the least
 // power keeps a rider creeping along. It also means that every run ends.
@@ -27,6 +29,24 @@ pub data Run { crossings: List<Instant>, stall: Stall? }
 pub type Steps = whole | halved
 
 pub fn simulate_ride(plan: Plan, size: StepSize, steps: Steps) -> Run {
+  spec lap_ends = plan.track.lap_ends(plan.distance)
+  spec course = plan.track.course(plan.distance)
+
+  // Each lap is timed when the rider is at its line, and only a stall leaves a lap without a time.
+  claim before Ride.cross_line(ride) { ride.meters == line_at(lap_ends, ride.crossings.size + 1) }
+  claim result.crossings.size <= lap_ends.size
+  claim (result.stall is none) == (result.crossings.size == lap_ends.size)
+
+  // A stall's distance lies in the lap after the last crossing, and in the place that it names.
+  claim if result.stall is some(stall) {
+    laps = result.crossings.size
+    line_at(lap_ends, laps) <= stall.meters <= line_at(lap_ends, laps + 1) + 1e-9
+  }
+
+  claim if result.stall is some(stall) {
+    any i in 0..course.size { is_in_stretch(stall, course, i) }
+  }
+
   var ride = Ride {
     rider: plan.rider,
     radius: plan.track.radius(),
@@ -35,8 +55,12 @@ pub fn simulate_ride(plan: Plan, size: StepSize, steps: Steps) -> Run {
 
   var now: RaceTime = 0
   while not ride.is_over() {
+    invariant ride.is_on_course() and identical(ride.course, course)
+    invariant ride.is_over() or schedule.to_float(now) <= ride.time <= schedule.to_float(now) + 1e-8
+
     step = plan.schedule.step_from(now, size)
     end = schedule.to_float(step.to)
+    proof halves_are_steps(step.from, step.to, ride.time)
 
     // Halving `size` wouldn't do: a stage shorter than that would be one step in both runs, and
     // they would agree however wrong they were.
@@ -46,6 +70,11 @@ pub fn simulate_ride(plan: Plan, size: StepSize, steps: Steps) -> Run {
 
     ride.take_step(end, step.watts)
     now = step.to
+  }
+
+  proof if ride.stall is some(stall) {
+    prove is_in_stretch(stall, course, ride.stretches_done)
+    stall_is_in_its_lap(stall, course, ride.stretches_done, lap_ends)
   }
 
   Run { crossings: ride.crossings, stall: ride.stall }
@@ -74,6 +103,12 @@ fn Ride.bend(self) -> Radius? {
 // The drive changes sharply where power takes over from the maximum force. Stepping across that
 // gives an error that jumps about with the step size, so two runs could agree by luck.
 fn Ride.take_step(edit self, end: F64, watts: Watts) {
+  proved require @is_on_course()
+  proved require @is_over() or is_next_step(@time, end)
+  claim @is_on_course() and identical(@course, old @course)
+  claim @is_over() or end <= @time <= end + 1e-8
+  claim before Ride.cross_line(ride) { ride.is_at_line(old @course) }
+
   if @is_over() { return }
   if @rider.seconds_until_full_power(@speed, watts, end - @time, @bend()) is some(seconds) {
     @advance_to(@time + seconds, watts)
@@ -84,22 +119,40 @@ fn Ride.take_step(edit self, end: F64, watts: Watts) {
 
 // The forces jump where a bend begins or ends, so the rest of the step is worked out again there.
 fn Ride.advance_to(edit self, end: F64, watts: Watts) {
+  proved require @is_on_course()
+  proved require 0.0 <= @time and 0.0 <= end <= 3e6 and end - @time <= 11.0
+  claim @is_on_course() and identical(@course, old @course)
+  claim old @time <= @time <= max(old @time, end + 2e-9) and (@is_over() or end <= @time)
+  claim before Ride.cross_line(ride) { ride.is_at_line(old @course) }
+
   while @time < end and not @is_over() {
+    invariant @is_on_course() and identical(@course, old @course)
+    invariant old @time <= @time <= max(old @time, end + 2e-9)
+
     stretch = @course[@stretches_done]
     whole = @rider.motion(@speed, watts, end - @time, @bend())
     stall_after = @seconds_until_stall(whole)
     possible = whole.until_time(stall_after else whole.seconds)
+    prove 0.0 <= possible.seconds <= whole.seconds <= 11.0
+    prove 0.0 <= start_of(@course, @stretches_done) <= stretch.end <= 1e5
 
     if possible.until_distance(stretch.end - @meters) is some(part) {
+      proof time_moves_on(@time, end, part.seconds)
       @follow(part)
       @meters = stretch.end
       @stretches_done += 1
-      if stretch.ends_lap { @crossings.push(@instant()) }
+      if stretch.ends_lap { @cross_line() }
     } else if stall_after is not none {
+      proof {
+        time_moves_on(@time, end, possible.seconds)
+        stays_in_stretch(@meters, stretch.end, possible)
+      }
+
       @follow(possible)
       cause: StallCause = if @is_under_way { :slowed } else { :never_got_going }
       @stall = Stall { cause, time: @instant(), meters: @meters, place: stretch.place }
     } else {
+      proof stays_in_stretch(@meters, stretch.end, whole)
       @follow(whole)
       @time = end
     }
@@ -123,6 +176,14 @@ fn Ride.follow(edit self, next: Motion) {
   if @speed >= stall_speed { @is_under_way = true }
 }
 
+fn Ride.cross_line(edit self) { @crossings.push(@instant()) }
+
 fn Ride.instant(self) -> Instant {
   Instant.units((@time * 1e9).round().to_int() else panic("a ride ends within two days"))
+}
+
+spec fn is_in_stretch(stall: Stall, course: [Stretch], i: Int) -> Bool {
+  0 <= i < course.size
+    and stall.place == course[i].place
+    and start_of(course, i) <= stall.meters <= course[i].end + 1e-9
 }

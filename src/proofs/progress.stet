@@ -1,0 +1,78 @@
+// What holds of a Ride between its steps, and the facts about rounding that keep it so.
+
+part of ride
+
+spec fn Ride.is_on_course(self) -> Bool {
+  done = @stretches_done
+  done <= @course.size
+    and is_in_order(@course)
+    and @crossings.size == laps_in(@course[..done])
+    and (done == @course.size or start_of(@course, done) <= @meters <= @course[done].end + 1e-9)
+    and if @stall is some(stall) { is_in_stretch(stall, @course, done) } else { true }
+}
+
+spec fn is_in_order(course: [Stretch]) -> Bool {
+  every i in 0..course.size { 0.0 <= start_of(course, i) <= course[i].end <= 1e5 }
+}
+
+// The rider has just ended a stretch that ends a lap, and that lap has no time yet.
+spec fn Ride.is_at_line(self, course: [Stretch]) -> Bool {
+  last = @stretches_done - 1
+  0 <= last < course.size
+    and course[last].ends_lap
+    and @meters == course[last].end
+    and @crossings.size == laps_in(course[..last])
+}
+
+proof fn time_moves_on(time: F64, end: F64, seconds: F64) {
+  require 0.0 <= time < end <= 3e6, 0.0 <= seconds <= end - time
+  claim time <= time + seconds <= end + 2e-9
+}
+
+proof fn stays_in_stretch(meters: F64, end: F64, motion: Motion) {
+  require 0.0 <= meters <= 2e5, 0.0 <= end <= 1e5
+  require 0.0 <= motion.seconds <= 11.0, 1.0 <= motion.wheel_ratio <= 1.6
+  require motion.distance() < end - meters
+  claim meters <= meters + motion.distance() <= end + 1e-9
+
+  prove 0.0 <= motion.distance() <= 1e8
+}
+
+proof fn stall_is_in_its_lap(stall: Stall, course: [Stretch], i: Int, lap_ends: [Meters]) {
+  require is_in_stretch(stall, course, i), track.is_course_for(course, lap_ends)
+
+  spec laps = laps_in(course[..i])
+  claim laps < lap_ends.size
+  claim line_at(lap_ends, laps) <= stall.meters <= line_at(lap_ends, laps + 1) + 1e-9
+
+  prove track.is_in_its_lap(course, i, lap_ends)
+  no_further_for_rounding(course[i].end, line_at(lap_ends, laps + 1))
+}
+
+proof fn no_further_for_rounding(near: F64, far: F64) {
+  require 0.0 <= near <= far <= 1e5
+  claim near + 1e-9 <= far + 1e-9
+}
+
+spec fn is_next_step(time: F64, end: F64) -> Bool {
+  0.0 <= time < end <= 2e6 and end - time <= 10.1
+}
+
+// Steps are whole microseconds, so rounding can't carry the clock past even half of one.
+proof fn halves_are_steps(from: RaceTime, to: Seconds, time: F64) {
+  require from.units < to.units <= from.units + 10_000_000
+
+  spec start = schedule.to_float(from)
+  spec end = schedule.to_float(to)
+  spec middle = (start + end) / 2.0
+
+  require start <= time <= start + 1e-8
+
+  claim is_next_step(time, middle) and is_next_step(time, end)
+  claim every later: F64 {
+    if middle <= later <= middle + 1e-8 { is_next_step(later, end) }
+  }
+
+  prove 0.0 <= start <= 1.1e6 and start + 9e-7 <= end <= start + 10.01
+  prove start + 4e-7 <= middle <= end - 4e-7
+}
