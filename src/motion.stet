@@ -133,7 +133,7 @@ pub fn Motion.distance(self) -> F64 { @wheel_ratio * (@start_speed + @end_speed)
 // Returns the first part of this motion.
 pub fn Motion.until_time(self, seconds: F64) -> Motion {
   require seconds >= 0.0
-  claim identical(result.start_speed, @start_speed) and identical(result.wheel_ratio, @wheel_ratio)
+  claim if @seconds >= 0.0 { @begins_with(result) }
   claim if seconds >= @seconds { identical(result, self) } else { result.seconds == seconds }
 
   if seconds >= @seconds { return self }
@@ -164,8 +164,17 @@ pub fn Motion.seconds_until_below(self, limit: F64) -> F64? {
   @seconds * (@start_speed - limit) / (@start_speed - @end_speed)
 }
 
+// Whether `part` is this motion up to some time, with the speed changing steadily.
 pub spec fn Motion.begins_with(self, part: Motion) -> Bool {
-  0.0 <= part.seconds <= @seconds and identical(part, @until_time(part.seconds))
+  share = part.seconds / @seconds
+  0.0 <= part.seconds <= @seconds
+    and identical(part.start_speed, @start_speed)
+    and identical(part.wheel_ratio, @wheel_ratio)
+    and if part.seconds < @seconds {
+      identical(part.end_speed, @start_speed * (1.0 - share) + @end_speed * share)
+    } else {
+      identical(part, self)
+    }
 }
 
 pub spec fn Rider.is_paid_for(self, motion: Motion, watts: F64, rounding: F64) -> Bool {

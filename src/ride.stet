@@ -47,6 +47,12 @@ pub fn simulate_ride(plan: Plan, size: StepSize, steps: Steps) -> Run {
     any i in 0..course.size { is_in_stretch(stall, course, i) }
   }
 
+  // The plan's rider only moves by `advance_to`, which gets the power that's planned for that time.
+  claim never uses Ride.follow except [Ride.advance_to]
+  claim before Ride.advance_to(ride, end, watts) {
+    identical(ride.rider, plan.rider) and plan.schedule.plans(watts, ride.time, end - 1e-8)
+  }
+
   var ride = Ride {
     rider: plan.rider,
     radius: plan.track.radius(),
@@ -55,12 +61,15 @@ pub fn simulate_ride(plan: Plan, size: StepSize, steps: Steps) -> Run {
 
   var now: RaceTime = 0
   while not ride.is_over() {
-    invariant ride.is_on_course() and identical(ride.course, course)
+    invariant ride.is_on_course()
+      and identical(ride.course, course)
+      and identical(ride.rider, plan.rider)
     invariant ride.is_over() or schedule.to_float(now) <= ride.time <= schedule.to_float(now) + 1e-8
 
     step = plan.schedule.step_from(now, size)
     end = schedule.to_float(step.to)
     proof halves_are_steps(step.from, step.to, ride.time)
+    proof schedule.step_is_planned(plan.schedule, step, schedule.to_float(step.from), end)
 
     // Halving `size` wouldn't do: a stage shorter than that would be one step in both runs, and
     // they would agree however wrong they were.
@@ -105,9 +114,15 @@ fn Ride.bend(self) -> Radius? {
 fn Ride.take_step(edit self, end: F64, watts: Watts) {
   proved require @is_on_course()
   proved require @is_over() or is_next_step(@time, end)
-  claim @is_on_course() and identical(@course, old @course)
+  claim @is_on_course() and identical(@course, old @course) and identical(@rider, old @rider)
   claim @is_over() or end <= @time <= end + 1e-8
   claim before Ride.cross_line(ride) { ride.is_at_line(old @course) }
+  claim before Ride.advance_to(ride, until, given) {
+    not (old self).is_over()
+      and identical((ride.rider, given), (old @rider, watts))
+      and old @time <= ride.time
+      and until - 1e-8 <= end
+  }
 
   if @is_over() { return }
   if @rider.seconds_until_full_power(@speed, watts, end - @time, @bend()) is some(seconds) {
@@ -121,23 +136,36 @@ fn Ride.take_step(edit self, end: F64, watts: Watts) {
 fn Ride.advance_to(edit self, end: F64, watts: Watts) {
   proved require @is_on_course()
   proved require 0.0 <= @time and 0.0 <= end <= 3e6 and end - @time <= 11.0
-  claim @is_on_course() and identical(@course, old @course)
+  claim @is_on_course() and identical(@course, old @course) and identical(@rider, old @rider)
   claim old @time <= @time <= max(old @time, end + 2e-9) and (@is_over() or end <= @time)
   claim before Ride.cross_line(ride) { ride.is_at_line(old @course) }
 
+  // All that the rider does until `end` is ride at this power, and gain no energy that it didn't
+  // supply.
+  claim before Ride.follow(ride, next) {
+    (old @rider).is_paid_for(next, watts, 4e-9)
+      and old @time <= ride.time
+      and ride.time + next.seconds <= end + 2e-9
+      and is_part_of(next, (old @rider).motion(ride.speed, watts, end - ride.time, ride.bend()))
+  }
+
   while @time < end and not @is_over() {
-    invariant @is_on_course() and identical(@course, old @course)
+    invariant @is_on_course() and identical(@course, old @course) and identical(@rider, old @rider)
     invariant old @time <= @time <= max(old @time, end + 2e-9)
 
     stretch = @course[@stretches_done]
     whole = @rider.motion(@speed, watts, end - @time, @bend())
     stall_after = @seconds_until_stall(whole)
     possible = whole.until_time(stall_after else whole.seconds)
+    prove whole.begins_with(possible)
+      and whole.begins_with(whole)
+      and possible.begins_with(possible)
     prove 0.0 <= possible.seconds <= whole.seconds <= 11.0
     prove 0.0 <= start_of(@course, @stretches_done) <= stretch.end <= 1e5
 
     if possible.until_distance(stretch.end - @meters) is some(part) {
       proof time_moves_on(@time, end, part.seconds)
+      proof motion.cut_step_is_paid_for(@rider, whole, possible, part, watts)
       @follow(part)
       @meters = stretch.end
       @stretches_done += 1
@@ -145,6 +173,7 @@ fn Ride.advance_to(edit self, end: F64, watts: Watts) {
     } else if stall_after is not none {
       proof {
         time_moves_on(@time, end, possible.seconds)
+        motion.cut_step_is_paid_for(@rider, whole, possible, possible, watts)
         stays_in_stretch(@meters, stretch.end, possible)
       }
 
@@ -153,6 +182,8 @@ fn Ride.advance_to(edit self, end: F64, watts: Watts) {
       @stall = Stall { cause, time: @instant(), meters: @meters, place: stretch.place }
     } else {
       proof stays_in_stretch(@meters, stretch.end, whole)
+      proof time_moves_on(@time, end, whole.seconds)
+      proof motion.cut_step_is_paid_for(@rider, whole, whole, whole, watts)
       @follow(whole)
       @time = end
     }
@@ -186,4 +217,8 @@ spec fn is_in_stretch(stall: Stall, course: [Stretch], i: Int) -> Bool {
   0 <= i < course.size
     and stall.place == course[i].place
     and start_of(course, i) <= stall.meters <= course[i].end + 1e-9
+}
+
+spec fn is_part_of(part: Motion, whole: Motion) -> Bool {
+  any cut: Motion { whole.begins_with(cut) and cut.begins_with(part) }
 }

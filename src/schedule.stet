@@ -39,17 +39,57 @@ pub fn Schedule.add(edit self, stage: Stage) -> Bool {
 pub fn Schedule.step_from(self, from: RaceTime, size: StepSize) -> Step {
   claim result.from == from and from < result.to <= from + size
   claim result.to == from + size or any stage in @stages { stage.from == result.to }
-
-  // Whichever stage is in force when the step begins gives its power, and lasts the whole step.
-  claim every i in 0..@stages.size {
-    if @stages[i].from <= from and (i + 1 == @stages.size or from < @stages[i + 1].from) {
-      identical(result.watts, @stages[i].watts)
-    }
-  }
-
-  claim every stage in @stages { not (from < stage.from < result.to) }
+  claim @gives(result)
 
   next = @stages.partition_point(stage => stage.from <= from)
   to: Seconds = if next < @stages.size { min(from + size, @stages[next].from) } else { from + size }
   Step { from, to, watts: @stages[next - 1].watts }
+}
+
+// Whether every stage that overlaps this span of seconds has this power.
+pub spec fn Schedule.plans(self, watts: F64, from: F64, to: F64) -> Bool {
+  every i in 0..@stages.size {
+    if to_float(@stages[i].from) < to
+        and (i + 1 == @stages.size or from < to_float(@stages[i + 1].from)) {
+      identical(watts, @stages[i].watts)
+    }
+  }
+}
+
+pub proof fn step_is_planned(schedule: Schedule, step: Step, from: F64, to: F64) {
+  require 0 <= step.from < step.to <= 1_000_010,
+    to_float(step.from) <= from,
+    to <= to_float(step.to)
+  require schedule.gives(step)
+
+  spec stages = schedule.stages
+  claim every i in 0..stages.size {
+    if to_float(stages[i].from) < to
+        and (i + 1 == stages.size or from < to_float(stages[i + 1].from)) {
+      identical(step.watts, stages[i].watts)
+    }
+  } by {
+    if step.to <= stages[i].from { later_is_no_less(step.to, stages[i].from) }
+    if i + 1 < stages.size and stages[i + 1].from <= step.from {
+      later_is_no_less(stages[i + 1].from, step.from)
+    }
+  }
+
+  claim schedule.plans(step.watts, from, to)
+}
+
+proof fn later_is_no_less(earlier: Seconds, later: Seconds) {
+  require 0 <= earlier <= later <= 1_000_010
+  claim to_float(earlier) <= to_float(later)
+}
+
+// Whichever stage is in force when the step begins gives its power, and lasts the whole step.
+pub spec fn Schedule.gives(self, step: Step) -> Bool {
+  (every stage in @stages { not (step.from < stage.from < step.to) })
+    and every i in 0..@stages.size {
+      if @stages[i].from <= step.from
+          and (i + 1 == @stages.size or step.from < @stages[i + 1].from) {
+        identical(step.watts, @stages[i].watts)
+      }
+    }
 }

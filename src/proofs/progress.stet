@@ -68,7 +68,7 @@ proof fn halves_are_steps(from: RaceTime, to: Seconds, time: F64) {
 
   require start <= time <= start + 1e-8
 
-  claim is_next_step(time, middle) and is_next_step(time, end)
+  claim start <= middle <= end and is_next_step(time, middle) and is_next_step(time, end)
   claim every later: F64 {
     if middle <= later <= middle + 1e-8 { is_next_step(later, end) }
   }
