@@ -4,7 +4,7 @@ part proofs/progress
 
 import ./cornering { Speed }
 import ./motion { Motion, Rider, Watts }
-import ./schedule { RaceTime, Schedule, Seconds, StepSize }
+import ./schedule { RaceTime, Schedule, Seconds, Step, StepSize }
 import ./track { Distance, Meters, Place, Radius, Stretch, Track, laps_in, line_at, start_of }
 
 // Below this speed, in m/s, a rider has stalled. Stopping dead would be no test, since the least
@@ -53,6 +53,14 @@ pub fn simulate_ride(plan: Plan, size: StepSize, steps: Steps) -> Run {
     identical(ride.rider, plan.rider) and plan.schedule.plans(watts, ride.time, end - 1e-8)
   }
 
+  // One run takes each of the schedule's steps whole, and the other takes it in two equal halves.
+  claim before Ride.take_step(ride, end, _) {
+    last Schedule.step_from(_, _, given) returned step
+      and given == size
+      and (ride.is_over()
+        or is_share_of(step, if steps is :halved { 0.5 } else { 1.0 }, ride.time, end))
+  }
+
   var ride = Ride {
     rider: plan.rider,
     radius: plan.track.radius(),
@@ -68,7 +76,7 @@ pub fn simulate_ride(plan: Plan, size: StepSize, steps: Steps) -> Run {
 
     step = plan.schedule.step_from(now, size)
     end = schedule.to_float(step.to)
-    proof halves_are_steps(step.from, step.to, ride.time)
+    proof halves_are_steps(step, ride.time)
     proof schedule.step_is_planned(plan.schedule, step, schedule.to_float(step.from), end)
 
     // Halving `size` wouldn't do: a stage shorter than that would be one step in both runs, and
@@ -221,4 +229,9 @@ spec fn is_in_stretch(stall: Stall, course: [Stretch], i: Int) -> Bool {
 
 spec fn is_part_of(part: Motion, whole: Motion) -> Bool {
   any cut: Motion { whole.begins_with(cut) and cut.begins_with(part) }
+}
+
+spec fn is_share_of(step: Step, share: F64, from: F64, to: F64) -> Bool {
+  length = schedule.to_float(step.to) - schedule.to_float(step.from)
+  -2e-8 <= (to - from) - share * length <= 2e-8
 }

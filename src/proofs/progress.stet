@@ -59,18 +59,23 @@ spec fn is_next_step(time: F64, end: F64) -> Bool {
 }
 
 // Steps are whole microseconds, so rounding can't carry the clock past even half of one.
-proof fn halves_are_steps(from: RaceTime, to: Seconds, time: F64) {
-  require from.units < to.units <= from.units + 10_000_000
+proof fn halves_are_steps(step: Step, time: F64) {
+  require 0 <= step.from <= 1_000_000, step.from < step.to <= step.from + 10
 
-  spec start = schedule.to_float(from)
-  spec end = schedule.to_float(to)
+  spec start = schedule.to_float(step.from)
+  spec end = schedule.to_float(step.to)
   spec middle = (start + end) / 2.0
 
   require start <= time <= start + 1e-8
 
-  claim start <= middle <= end and is_next_step(time, middle) and is_next_step(time, end)
+  claim is_next_step(time, end) and is_share_of(step, 1.0, time, end)
+  claim start <= middle <= end
+    and is_next_step(time, middle)
+    and is_share_of(step, 0.5, time, middle)
   claim every later: F64 {
-    if middle <= later <= middle + 1e-8 { is_next_step(later, end) }
+    if middle <= later <= middle + 1e-8 {
+      is_next_step(later, end) and is_share_of(step, 0.5, later, end)
+    }
   }
 
   prove 0.0 <= start <= 1.1e6 and start + 9e-7 <= end <= start + 10.01
