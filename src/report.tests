@@ -32,6 +32,9 @@ test "a rejection says what moved" {
   expect rejection(:times(Shift { lap: 3, measure: :lap_time, size: 0.0025 }), 0.001)
     == "rejected as numerically unreliable: halving the step moved the time for lap 3 by 0.0025 s, "
       + "and the tolerance is 0.001 s. Try a smaller --step"
+  expect rejection(:times(Shift { lap: 16, measure: :elapsed_time, size: 2 }), 0)
+    == "rejected as numerically unreliable: halving the step moved the elapsed time at lap 16 by "
+      + "2 s, and the tolerance is 0 s. Try a smaller --step"
 }
 
 test "a rejection says where a doubtful stall was, and gives no finishing time" {

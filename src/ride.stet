@@ -109,6 +109,7 @@ type Ride {
   crossings: List<Instant> = [],
   stall: Stall? = none,
 }
+  claim @is_under_way or @speed < 1.0  // Whoever has reached 1 m/s can stall by slowing.
 
 fn Ride.is_over(self) -> Bool { @stall is not none or @stretches_done == @course.size }
 
@@ -200,6 +201,10 @@ fn Ride.advance_to(edit self, end: F64, watts: Watts) {
 
 // Returns how far into this motion the rider stalls, or none if they don't.
 fn Ride.seconds_until_stall(self, next: Motion) -> F64? {
+  // These figures are README.md's, so that a change to a constant doesn't change the rule unseen.
+  claim if @is_under_way { (result is none) == (next.end_speed >= 1.0) }
+  claim if not @is_under_way and result is some(seconds) { seconds == max(10.0 - @time, 0.0) }
+
   if @is_under_way { return next.seconds_until_below(stall_speed) }
 
   // Rounding can put the end of a step a hair past the allowance.
@@ -209,6 +214,8 @@ fn Ride.seconds_until_stall(self, next: Motion) -> F64? {
 }
 
 fn Ride.follow(edit self, next: Motion) {
+  claim @is_under_way == (old @is_under_way or next.end_speed >= 1.0)
+
   @time += next.seconds
   @meters += next.distance()
   @speed = next.end_speed

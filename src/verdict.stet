@@ -36,6 +36,14 @@ pub fn judge(whole: Run, halved: Run, tolerance: Tolerance) -> Verdict {
   claim if result is :finished(_) { whole.stall is none and halved.stall is none }
   claim if result is :stalled(_, _) { whole.stall is not none }
 
+  // A rejection names the time that moved most, and says truly how far.
+  claim if result is :rejected(:times(shift)) {
+    first = times_of(whole)
+    second = times_of(halved)
+    is_true_of(shift, first, second)
+      and every i in 0..first.size { moved_at_most(first, second, i, shift.size.units) }
+  }
+
   if whole.crossings.size != halved.crossings.size
       or (whole.stall is none) != (halved.stall is none) {
     return :rejected(:endings(whole, halved))
@@ -73,6 +81,7 @@ fn largest_shift(first: [Instant], second: [Instant]) -> Shift? {
   claim if result is some(shift) {
     1 <= shift.lap <= first.size
       and not moved_at_most(first, second, shift.lap - 1, shift.size.units - 1)
+      and is_true_of(shift, first, second)
   }
 
   var largest: Shift? = none
@@ -122,6 +131,16 @@ spec fn runs_agree(first: Run, second: Run, tolerance: Tolerance) -> Bool {
     and every i in 0..times_of(first).size {
       moved_at_most(times_of(first), times_of(second), i, tolerance.units)
     }
+}
+
+spec fn is_true_of(shift: Shift, first: [Instant], second: [Instant]) -> Bool {
+  i = shift.lap - 1
+  moved = match shift.measure {
+    :lap_time => lap_time(first, i) - lap_time(second, i)
+    :elapsed_time => elapsed(first, i) - elapsed(second, i)
+  }
+
+  0 <= i < first.size and shift.size.units == max(moved, -moved)
 }
 
 spec fn times_of(run: Run) -> [Instant] {
