@@ -130,3 +130,12 @@ test "bad input is refused" with scenarios {
     }
   })
 }
+
+test "bytes that aren't UTF-8 pass in a comment, and are refused anywhere else" with scenarios {
+  with_tool(() => {
+    latin_1: [u8; 1] = [0xe9]
+    expect run_command("-", input: concat([steady, "# v", latin_1, "lo"]))
+      == run_command("steady.plan")
+    expect run_command("-", input: concat([steady, "power 20 5", latin_1, "00"])).exit_code == 2
+  })
+}

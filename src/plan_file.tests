@@ -81,3 +81,94 @@ test "a power line needs a time and a power, both in range" {
     each("", "20", "20 500 1", "20 -1", "20 100001", "-1 500", "1000001 500", "20s 500", "20 nan")
   expect parse("{sample}\npower {rest}") fails Mistake { line: 10, problem: :bad_power }
 }
+
+test "a time with more than 6 decimals is refused, not rounded" {
+  expect parse("{sample}\npower 20.000001 500").schedule.stages[2].from == 20.000001
+  expect parse("{sample}\npower 20.0000001 500") fails Mistake { line: 10, problem: :bad_power }
+}
+
+type Gap = RaceTime where 0.000001 <= it <= 1000
+type LaterStages = List<(Gap, Watts)> where it.size <= 100
+
+test "any plan reads back exactly, wherever its figures stand among the power lines" (
+  track: Track,
+  distance: Distance,
+  rider: Rider,
+  first_watts: Watts,
+  later: LaterStages,
+  positions: [u8; 9],
+) {
+  var schedule = Schedule.new(first_watts), from: RaceTime = 0
+  for (gap, watts) in later {
+    from += gap
+    expect schedule.add(Stage { from, watts })
+  }
+
+  var lines = schedule.stages.map(stage => "power {stage.from} {stage.watts}")
+  figures: [Text; 9] = [
+    "distance_m {distance}",
+    "straight_m {track.straight}",
+    "bend_m {track.bend}",
+    "mass_kg {rider.mass}",
+    "drag_area_m2 {rider.drag_area}",
+    "rolling_resistance {rider.rolling_resistance}",
+    "max_force_n {rider.max_force}",
+    "air_density_kg_m3 {rider.air_density}",
+    "center_of_mass_m {rider.height}",
+  ]
+
+  for i, figure in figures { lines.insert(Int(positions[i]) % (lines.size + 1), figure) }
+  expect parse(lines.join("\n")) == Plan { track, distance, rider, schedule }
+}
+
+test "a slip in any one line is refused at that line" {
+  var lines: List<Text> = sample.lines().map(line => "{line}")
+  at = each(0..9)
+  (name, some(values)) = sample.lines()[at].cut(' ') else panic("each line has a value")
+  lines[at] = each(
+    "{name}",
+    "{values}",
+    "{name}{values}",
+    "{name}={values}",
+    "{name.upper_ascii()} {values}",
+    "{name}s {values}",
+    "{name} {values} 0",
+    "{name} {values}O",
+    "{name} {values},5",
+    "{name} -1{values}",
+    "{name} #{values}",
+    "{name} {values} // note",
+  )
+
+  expect parse(lines.join("\n")) fails Mistake { line: at + 1, .. }
+}
+
+fn message_for(text: Str) -> Text {
+  _ = parse(text) catch mistake { return mistake.message() }
+  panic("the plan should have been refused")
+}
+
+test "each mistake says what to write" {
+  figures = sample_without("power")
+  expect message_for("\n# note\nweight 80")
+    == "line 3: unknown name 'weight'. The names are distance_m, straight_m, bend_m, mass_kg, "
+      + "drag_area_m2, rolling_resistance, max_force_n, air_density_kg_m3, center_of_mass_m and power"
+  expect message_for(sample_with(:mass_kg, "5"))
+    == "line 1: mass_kg needs one number from 10 to 1000"
+  expect message_for(figures) == "there is no schedule. Add a line such as 'power 0 450'"
+  expect message_for("power 0")
+    == "line 1: expected 'power SECONDS WATTS', with 0 to 1000000 seconds (at most 6 decimals) "
+      + "and 0 to 100000 watts"
+  expect message_for("power 1 500") == "line 1: the first power line must be at 0 seconds"
+  expect message_for("power 0 500\npower 0 400")
+    == "line 2: each power line must be at a later time than the one before"
+}
+
+test "of several mistakes, one in a line's form or in the schedule comes before a figure's value" {
+  expect parse("mass_kg 5\nweight 80\npower 1 500") fails Mistake { line: 2, .. }
+  expect parse("mass_kg 5\npower 0 -1\nweight 80") fails Mistake { line: 2, problem: :bad_power }
+  expect parse("mass_kg 5\ndistance_m 0") fails Mistake {
+    line: 2,
+    problem: :bad_value(:distance_m),
+  }
+}
