@@ -53,7 +53,10 @@ pub fn Mistake.message(self) -> Text {
 pub fn parse(text: Str) -> Plan {
   var figures = Figures {}
   var schedule: Schedule? = none
-  for index, content in text.trim_prefix("\u{feff}").lines() {
+
+  // A lone CR ends a line too, or a comment would hide whatever an editor shows below it.
+  plain = text.trim_prefix("\u{feff}").replace("\r\n", "\n").replace("\r", "\n")
+  for index, content in plain.lines() {
     line = index + 1
     words = content.cut('#').0.words().list()
     name = words.first() else continue

@@ -172,3 +172,10 @@ test "of several mistakes, one in a line's form or in the schedule comes before 
     problem: :bad_value(:distance_m),
   }
 }
+
+// An editor shows these as two lines, and the second used to be dropped as part of the comment.
+test "a comment that ends in a lone CR doesn't swallow the next line" {
+  expect parse("{sample}\n# ease off\rpower 60 0") == parse("{sample}\npower 60 0")
+  expect parse("{sample}\n# ease off\rpower 60") fails Mistake { line: 11, problem: :bad_power }
+  expect parse("{sample.replace("\n", "\r\n")}\r\npower 60") fails Mistake { line: 10, .. }
+}
