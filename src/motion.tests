@@ -98,3 +98,17 @@ test "full power takes over within the step, even for a vanishing force" {
   expect rider.seconds_until_full_power(0.0, 2.5e-320, 0.0001, none) is some(seconds)
     and seconds <= 0.0001
 }
+
+// Rounding at the end of a stretch can leave a rider who is under way a hair below the limit.
+test "a motion that starts at or below a limit, and ends below it, is below it at once" {
+  motion = Motion { seconds: 2.0, start_speed: each(1.0, 0.999), end_speed: 0.5, wheel_ratio: 1.0 }
+  expect motion.seconds_until_below(1.0) == 0.0
+}
+
+test "after a long step in a tight bend, the lean fits the speeds that were found" {
+  rider = Rider { ..frictionless, mass: 10.0, rolling_resistance: 0.05, height: 2.0 }
+  motion = rider.motion(0.0, 100_000.0, 10.0, 6.5)
+  lean = lean_in_bend(motion.end_speed / 2.0, 6.5, 2.0)
+  expect motion.end_speed > 10.0
+  expect rider.speed_after(0.0, 100_000.0, 10.0, lean).is_near(motion.end_speed, 0.1)
+}

@@ -22,7 +22,7 @@ fn lean_angle(speed: F64, radius: F64, height: F64) -> F64 {
   low
 }
 
-// Takes steps of 1 mm. The error is in proportion to the step, and is about 0.2 ms at this one.
+// Takes steps of 1 mm, and works out the lean again every 10 cm.
 fn model_crossings(plan: Plan) -> List<F64> {
   rider = plan.rider
   straight = F64(plan.track.straight.units) / 1000.0
@@ -44,12 +44,18 @@ fn model_crossings(plan: Plan) -> List<F64> {
 
     stage = plan.schedule.stages.last_where(it => F64(it.from.units) / 1e6 <= time)
       else panic("one is at 0")
-    drive = min(rider.max_force, stage.watts / (speed * step / body_step))
     rolling = rider.rolling_resistance * rider.mass * 9.80665 / angle.cos()
-    drag = 0.5 * rider.air_density * rider.drag_area * speed * speed
-    work = (drive - rolling) * step - drag * body_step
 
-    next = (speed * speed + 2.0 * work / rider.mass).sqrt()
+    // The second pass uses the mean speed, since the drive falls quickly in the first centimeters.
+    var next = speed
+    for _ in 0..2 {
+      mean = (speed + next) / 2.0
+      drive = min(rider.max_force, stage.watts / (mean * step / body_step))
+      drag = 0.5 * rider.air_density * rider.drag_area * mean * mean
+      work = (drive - rolling) * step - drag * body_step
+      next = (speed * speed + 2.0 * work / rider.mass).sqrt()
+    }
+
     time += 2.0 * body_step / (speed + next)
     speed = next
     if (i + 1) % steps_per_lap == 0 { crossings.push(time) }
@@ -95,6 +101,38 @@ test "a rider who is held to the maximum force in the bends matches the model" {
   run = simulate_ride(plan, 0.01, :halved)
   expect run.crossings.size == 3 and expected.size == 3
   for i, time in run.crossings { expect seconds(time).is_near(expected[i], 0.001) }
+}
+
+type Percent = Int where 0 <= it <= 100
+
+fn between(low: F64, high: F64, percent: Percent) -> F64 {
+  low + (high - low) * F64(percent) / 100.0
+}
+
+test "the first lap of any likely rider and track matches the model" (figures: [Percent; 9]) {
+  rider = Rider {
+    mass: between(45.0, 120.0, figures[0]),
+    drag_area: between(0.15, 0.5, figures[1]),
+    air_density: between(0.9, 1.3, figures[2]),
+    rolling_resistance: between(0.0, 0.01, figures[3]),
+    max_force: between(40.0, 800.0, figures[4]),
+    height: between(0.0, 1.2, figures[5]),
+  }
+
+  track = Track {
+    straight: Meters.units(figures[6] * 600),
+    bend: Meters.units(50_000 + figures[7] * 400),
+  }
+
+  plan = Plan {
+    ..pursuit(between(200.0, 1500.0, figures[8]), [], rider),
+    track,
+    distance: track.lap_length(),
+  }
+
+  run = simulate_ride(plan, 0.01, :halved)
+  expect run.crossings.size == 1
+  expect seconds(run.crossings[0]).is_near(model_crossings(plan)[0], 0.001)
 }
 
 test "halving the step cuts the error by about four" {

@@ -114,6 +114,35 @@ test "a rider who holds exactly 1 m/s is under way, and hasn't stalled" {
   expect simulate_ride(plan, 0.5, each(Steps.all)) == Run { crossings: [20.5], stall: none }
 }
 
+test "reaching 1 m/s at exactly 10 s is in time" {
+  plan = pursuit(500.0, [], Rider { ..frictionless, max_force: 8.0 })
+  expect simulate_ride(Plan { ..plan, distance: 20 }, 10, :whole)
+    == Run { crossings: [20], stall: none }
+}
+
+test "a rider who reaches the finish at the very moment of a stall has finished" {
+  // At 1/16 m/s², the rider has covered exactly 3.125 m when the 10 s run out.
+  plan = pursuit(500.0, [], Rider { ..frictionless, max_force: 5.0 })
+  expect simulate_ride(Plan { ..plan, distance: 3.125 }, 0.5, :whole)
+    == Run { crossings: [10], stall: none }
+  expect simulate_ride(Plan { ..plan, distance: 3.126 }, 0.5, :whole).stall is not none
+}
+
+test "in a bend, a step is split where the wheels become fast enough for full power" {
+  rider = Rider { ..frictionless, max_force: 30.0, height: 1.0 }
+  course: List<Stretch> = [Stretch { place: :first_bend, end: 1000.0, ends_lap: true }]
+  var ride = Ride { rider, radius: 23.0, course }
+  ride.advance_to(10.0, 500.0)
+  var by_hand = copy ride
+
+  takeover =
+    rider.seconds_until_full_power(ride.speed, 200.0, 10.0, 23.0) else panic("it's in this step")
+  by_hand.advance_to(10.0 + takeover, 200.0)
+  by_hand.advance_to(20.0, 200.0)
+  ride.take_step(20.0, 200.0)
+  expect (ride.speed, ride.meters) == (by_hand.speed, by_hand.meters)
+}
+
 test "a rider with no power stalls on the line" {
   expect simulate_ride(pursuit(0.0, []), 0.01, :whole) == Run {
     crossings: [],

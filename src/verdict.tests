@@ -55,3 +55,8 @@ test "a failed start is rejected if the runs put it in different places" {
   expect assess(plan, 10, 0.001) is :rejected(:endings(_, _))
   expect assess(plan, 0.01, 0.001) is :stalled(_, stall) and stall.meters.is_near(2.1, 0.05)
 }
+
+test "of times that moved equally far, a rejection names the first" {
+  expect judge(finish([20, 35]), finish([21, 36]), 0.001)
+    == :rejected(:times(Shift { lap: 1, measure: :lap_time, size: 1 }))
+}
