@@ -43,3 +43,41 @@ test "a rejection says where a doubtful stall was, and gives no finishing time" 
     == "rejected as numerically unreliable: the rider finished, but with the step halved stalled "
       + "in the first bend of lap 2, 301.3 m from the start, at 1:15.000. Try a smaller --step"
 }
+
+// Reads back a time such as 19.825 or 4:11.545.
+fn printed_milliseconds(time: Str) -> Int {
+  (minutes, rest): (Str, Str) = if time.cut(':') is (before, some(after)) {
+    (before, after)
+  } else {
+    ("0", time)
+  }
+
+  (whole, some(decimals)) = rest.cut('.') else panic("a time has decimals")
+  expect decimals.size == 3
+  number(minutes) * 60_000 + number(whole) * 1000 + number(decimals)
+}
+
+fn number(digits: Str) -> Int { digits.to_int() else panic("it's a number") }
+
+test "the printed lap times add up to each printed elapsed time, and to the finishing time" (
+  first: Instant,
+  others: List<Instant>,
+) {
+  crossings = (others + [first]).sorted()
+  lines = finish(List.filled_by(crossings.size, i => Meters.units((i + 1) * 250_000)), crossings)
+  rows = lines.lines()
+  expect rows.size == crossings.size + 3
+
+  var total = 0
+  for i, crossing in crossings {
+    [lap, distance, lap_time, elapsed] = rows[i + 1].words().list() else panic("it has 4 columns")
+    total += printed_milliseconds(lap_time)
+    expect (number(lap), number(distance)) == (i + 1, (i + 1) * 250)
+    expect printed_milliseconds(elapsed) == total
+    expect (total * 1_000_000 - crossing.units).abs() <= 500_000
+  }
+
+  ["Finished", distance, "m", "in", time] =
+    rows[rows.size - 1].words().list() else panic("the finish comes last")
+  expect (number(distance), printed_milliseconds(time)) == (crossings.size * 250, total)
+}
