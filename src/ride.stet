@@ -108,7 +108,10 @@ type Ride {
   is_under_way: Bool = false,
   crossings: List<Instant> = [],
   stall: Stall? = none,
+  speed_ridden_to: ProofOnly<F64> = proof_only(0.0),
 }
+  // The rider starts at rest, and only `follow` changes that.
+  claim identical(@speed, @speed_ridden_to)
   claim @is_under_way or @speed < 1.0  // Whoever has reached 1 m/s can stall by slowing.
 
 fn Ride.is_over(self) -> Bool { @stall is not none or @stretches_done == @course.size }
@@ -219,6 +222,7 @@ fn Ride.follow(edit self, next: Motion) {
   @time += next.seconds
   @meters += next.distance()
   @speed = next.end_speed
+  @speed_ridden_to = proof_only(next.end_speed)
   if @speed >= stall_speed { @is_under_way = true }
 }
 
