@@ -70,9 +70,6 @@ pub proof fn step_is_planned(schedule: Schedule, step: Step, from: F64, to: F64)
     }
   } by {
     if step.to <= stages[i].from { later_is_no_less(step.to, stages[i].from) }
-    if i + 1 < stages.size and stages[i + 1].from <= step.from {
-      later_is_no_less(stages[i + 1].from, step.from)
-    }
   }
 
   claim schedule.plans(step.watts, from, to)

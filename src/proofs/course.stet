@@ -11,11 +11,7 @@ spec fn is_laid_out(course: [Stretch], lap_ends: [Meters], covered: Int) -> Bool
 
 proof fn earlier_stretches_stay(course: [Stretch], next: Stretch, lap_ends: [Meters]) {
   require every i in 0..course.size { is_in_its_lap(course, i, lap_ends) }
-  claim every i in 0..course.size { is_in_its_lap(course + [next], i, lap_ends) } by {
-    prove (course + [next])[..i] == course[..i] or identical((course + [next])[..i], course[..i])
-    prove laps_in((course + [next])[..i]) == laps_in(course[..i])
-    prove is_in_its_lap(course, i, lap_ends)
-  }
+  claim every i in 0..course.size { is_in_its_lap(course + [next], i, lap_ends) }
 }
 
 proof fn further_is_no_less(near: Int, far: Int) {

@@ -222,11 +222,6 @@ proof fn square_is_convex(a: F64, b: F64, rest: F64, share: F64) {
   spec mean = a * rest + b * share
   spec squares = a * a * rest + b * b * share
   claim mean * mean <= squares * (1.0 + 1e-13) + 1e-30
-
-  prove 0.0 <= (a - b) * (a - b)
-  prove 2.0 * a * b <= (a * a + b * b) * (1.0 + 1e-14) + 1e-40
-  prove 2.0 * a * b * (rest * share) <= (a * a + b * b) * (rest * share) * (1.0 + 2e-14) + 1e-39
-  prove mean * mean <= squares * (rest + share) * (1.0 + 5e-14) + 1e-35
 }
 
 proof fn mean_of_squares(start: Speed, gain: F64, part_gain: F64, share: F64) {

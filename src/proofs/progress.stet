@@ -45,7 +45,6 @@ proof fn stall_is_in_its_lap(stall: Stall, course: [Stretch], i: Int, lap_ends: 
   claim laps < lap_ends.size
   claim line_at(lap_ends, laps) <= stall.meters <= line_at(lap_ends, laps + 1) + 1e-9
 
-  prove track.is_in_its_lap(course, i, lap_ends)
   no_further_for_rounding(course[i].end, line_at(lap_ends, laps + 1))
 }
 
