@@ -77,7 +77,7 @@ pub fn simulate_ride(plan: Plan, size: StepSize, steps: Steps) -> Run {
     step = plan.schedule.step_from(now, size)
     end = schedule.to_float(step.to)
     proof halves_are_steps(step, ride.time)
-    proof schedule.step_is_planned(plan.schedule, step, schedule.to_float(step.from), end)
+    proof schedule.step_is_planned(plan.schedule, step)
 
     // Halving `size` wouldn't do: a stage shorter than that would be one step in both runs, and
     // they would agree however wrong they were.

@@ -56,30 +56,6 @@ pub spec fn Schedule.plans(self, watts: F64, from: F64, to: F64) -> Bool {
   }
 }
 
-pub proof fn step_is_planned(schedule: Schedule, step: Step, from: F64, to: F64) {
-  require 0 <= step.from < step.to <= 1_000_010,
-    to_float(step.from) <= from,
-    to <= to_float(step.to)
-  require schedule.gives(step)
-
-  spec stages = schedule.stages
-  claim every i in 0..stages.size {
-    if to_float(stages[i].from) < to
-        and (i + 1 == stages.size or from < to_float(stages[i + 1].from)) {
-      identical(step.watts, stages[i].watts)
-    }
-  } by {
-    if step.to <= stages[i].from { later_is_no_less(step.to, stages[i].from) }
-  }
-
-  claim schedule.plans(step.watts, from, to)
-}
-
-proof fn later_is_no_less(earlier: Seconds, later: Seconds) {
-  require 0 <= earlier <= later <= 1_000_010
-  claim to_float(earlier) <= to_float(later)
-}
-
 // Whichever stage is in force when the step begins gives its power, and lasts the whole step.
 pub spec fn Schedule.gives(self, step: Step) -> Bool {
   (every stage in @stages { not (step.from < stage.from < step.to) })
@@ -89,4 +65,17 @@ pub spec fn Schedule.gives(self, step: Step) -> Bool {
         identical(step.watts, @stages[i].watts)
       }
     }
+}
+
+pub proof fn step_is_planned(schedule: Schedule, step: Step) {
+  require 0 <= step.from < step.to <= 1_000_010, schedule.gives(step)
+  claim schedule.plans(step.watts, to_float(step.from), to_float(step.to))
+
+  prove every stage in schedule.stages {
+    if step.to <= stage.from { to_float(step.to) <= to_float(stage.from) }
+  }
+
+  prove every stage in schedule.stages {
+    if stage.from <= step.from { to_float(stage.from) <= to_float(step.from) }
+  }
 }
