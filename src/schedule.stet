@@ -70,12 +70,4 @@ pub spec fn Schedule.gives(self, step: Step) -> Bool {
 pub proof fn step_is_planned(schedule: Schedule, step: Step) {
   require 0 <= step.from < step.to <= 1_000_010, schedule.gives(step)
   claim schedule.plans(step.watts, to_float(step.from), to_float(step.to))
-
-  prove every stage in schedule.stages {
-    if step.to <= stage.from { to_float(step.to) <= to_float(stage.from) }
-  }
-
-  prove every stage in schedule.stages {
-    if stage.from <= step.from { to_float(stage.from) <= to_float(step.from) }
-  }
 }
