@@ -139,3 +139,27 @@ test "bytes that aren't UTF-8 pass in a comment, and are refused anywhere else" 
     expect run_command("-", input: concat([steady, "power 20 5", latin_1, "00"])).exit_code == 2
   })
 }
+
+fn standing_start(meters: Str, drag_area: Str) -> Text {
+  figures
+      .replace("distance_m 600", "distance_m {meters}")
+      .replace("drag_area_m2 0.19", "drag_area_m2 {drag_area}")
+      .replace("max_force_n 450", "max_force_n 200")
+    + "\npower 0 1500"
+}
+
+test "a step that's longer than the whole start doesn't pass as exact" with scenarios {
+  with_tool(() => {
+    plan = standing_start(each("2", "10"), each("0.19", "10"))
+    expect run_command("- --step 10 --tolerance 0", input: plan).exit_code == 3
+  })
+}
+
+// Full power takes over after about 3.1 s, which is where the step is halved.
+test "a step is really halved when full power takes over in its middle" with scenarios {
+  with_tool(() => {
+    plan = standing_start("25", "0.19")
+    expect run_command("-", input: plan).stdout.ends_with("Finished 25 m in 0:04.600\n")
+    expect run_command("- --step 6.2", input: plan).exit_code == 3
+  })
+}
