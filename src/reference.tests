@@ -152,3 +152,28 @@ test "the halved run's error is less than the difference between the two runs" {
   halved = seconds(simulate_ride(plan, size, :halved).crossings[15])
   expect (halved - exact).abs() < (whole - halved).abs()
 }
+
+// Until full power takes over, the distance on a straight is (m/c) ln cosh(t √(Fc) / m). Over one
+// step there are no errors to cancel by luck, so the runs only agree if they share a mistake.
+test "a start that ends within one step is as accurate as the two runs' agreement says" (
+  figures: [Percent; 6],
+) {
+  mass = between(45.0, 120.0, figures[0])
+  drag_area = between(0.15, 0.5, figures[1])
+  force = between(40.0, 800.0, figures[2])
+  watts = between(200.0, 2000.0, figures[3])
+  size = StepSize.units(500_000 + figures[4] * 95_000)
+  drag_factor = 0.6 * drag_area
+  rate = (force * drag_factor).sqrt() / mass
+
+  at_max_force = min(F64(size.units) / 1e6, watts * mass / (force * force))
+  meters = mass / drag_factor * (between(0.0, at_max_force, figures[5]) * rate).cosh().ln()
+  distance = Meters.units((meters * 1000.0).to_int_clamped(1, 1_000_000))
+  exact = (F64(distance.units) / 1000.0 * drag_factor / mass).exp().acosh() / rate
+
+  rider = Rider { ..plans.pursuiter, mass, drag_area, rolling_resistance: 0.0, max_force: force }
+  plan = Plan { ..pursuit(watts, [], rider), track: Track { straight: 10_000, bend: 75 }, distance }
+  whole = seconds(simulate_ride(plan, size, :whole).crossings[0])
+  halved = seconds(simulate_ride(plan, size, :halved).crossings[0])
+  expect (halved - exact).abs() <= (whole - halved).abs() + 2e-9
+}
