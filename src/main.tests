@@ -95,11 +95,11 @@ test "the tolerance is the one that the coach gave, to the nanosecond" with scen
     expect run_command("- --step 1 --tolerance 0.01", input: example) == CommandResult {
       exit_code: 3,
       stderr: "pursuit: rejected as numerically unreliable: halving the step moved the elapsed time "
-        + "at lap 16 by 0.01188037 s, and the tolerance is 0.01 s. Try a smaller --step\n",
+        + "at lap 16 by 0.012546877 s, and the tolerance is 0.01 s. Try a smaller --step\n",
     }
 
-    expect run_command("- --step 1 --tolerance 0.011880369", input: example).exit_code == 3
-    expect run_command("- --step 1 --tolerance 0.01188037", input: example).exit_code == 0
+    expect run_command("- --step 1 --tolerance 0.012546876", input: example).exit_code == 3
+    expect run_command("- --step 1 --tolerance 0.012546877", input: example).exit_code == 0
   })
 }
 

@@ -84,6 +84,15 @@ pub fn Rider.seconds_until_full_power(
 
   if speed * @max_force >= watts { return none }
 
+  // A long step's mean acceleration is well below its first, so look again over just that part.
+  rough = try @takeover_within(speed, watts, seconds, bend)
+  @takeover_within(speed, watts, min(rough, seconds), bend) else rough
+}
+
+// Estimates that moment from the mean acceleration at the maximum force over all these seconds.
+fn Rider.takeover_within(self, speed: Speed, watts: Watts, seconds: F64, bend: Radius?) -> F64? {
+  claim if result is some(part) and 0.0 <= seconds <= 11.0 { 0.0 <= part <= seconds + 1e-9 }
+
   at_max_force = @motion(speed, unlimited_watts, seconds, bend)
   drive = @max_force * at_max_force.wheel_ratio
   first = drive * speed
@@ -96,8 +105,11 @@ pub fn Rider.seconds_until_full_power(
 
 // Takes a step by the implicit midpoint rule. With mean = (speed + result) / 2, it solves
 //
-//   mass × (result − speed) / seconds = drive − rolling − drag_factor × speed × result
+//   mass × (result − speed) / seconds = drive − rolling − drag_factor × mean²
 //   drive = min(max_force × wheel_ratio, watts / mean)
+//
+// At full power, speed × result stands in for mean², which keeps the equation quadratic. At the
+// maximum force it would give a start from rest no drag at any step size, which halving can't show.
 //
 // An explicit method would overshoot at a standing start, where watts / speed has no bound. Here
 // the drive's work over a step can't exceed watts × seconds, however long the step is.
@@ -112,16 +124,21 @@ fn Rider.speed_after(self, speed: Speed, watts: F64, seconds: F64, lean: Lean) -
   rolling = @rolling_resistance * @mass * gravity * lean.tire_load * lean.wheel_ratio
   max_drive = @max_force * lean.wheel_ratio
 
-  // Rearranged, the balance is inertia × mean − momentum = drive × seconds.
+  // At the maximum force, the balance is drag_factor × seconds × mean² + 2 × mass × mean = push.
+  push = max(2.0 * @mass * speed + (max_drive - rolling) * seconds, 0.0)
+  mean_at_max_force = push / (@mass + (@mass * @mass + drag_factor * seconds * push).sqrt())
+
+  // At full power, it's inertia × mean − momentum = drive × seconds.
   inertia = 2.0 * (@mass + drag_factor * speed * seconds)
   momentum = 2.0 * @mass * speed + (drag_factor * speed * speed - rolling) * seconds
-  mean_at_max_force = (momentum + max_drive * seconds) / inertia
   mean_at_full_power =
     (momentum + (momentum * momentum + 4.0 * inertia * watts * seconds).sqrt()) / (2.0 * inertia)
 
   proof if is_real_step(watts, seconds) {
     resistance_only_slows(@mass, drag_factor, rolling, speed, seconds)
-    balance_is_paid_for(self, inertia, momentum, max_drive, speed, watts, seconds)
+    if momentum < -3e6 { prove push == 0.0 and mean_at_max_force == 0.0 }
+    prove 0.0 <= mean_at_max_force <= 1e9
+    balance_is_paid_for(self, inertia, momentum, mean_at_max_force, speed, watts, seconds)
   }
 
   // Resistance can stop a rider, but can't push them backward.

@@ -53,12 +53,14 @@ pub fn simulate_ride(plan: Plan, size: StepSize, steps: Steps) -> Run {
     identical(ride.rider, plan.rider) and plan.schedule.plans(watts, ride.time, end - 1e-8)
   }
 
-  // One run takes each of the schedule's steps whole, and the other takes it in two equal halves.
-  claim before Ride.take_step(ride, end, _) {
+  // Both runs take the same steps. One takes each part of them whole, and the other in two halves.
+  claim never uses Ride.advance_to except [Ride.take_part]
+  claim before Ride.take_part(_, _, _, given) { given == steps }
+  claim before Ride.take_step(ride, end, _, _) {
     last Schedule.step_from(_, _, given) returned step
       and given == size
-      and (ride.is_over()
-        or is_share_of(step, if steps is :halved { 0.5 } else { 1.0 }, ride.time, end))
+      and end == schedule.to_float(step.to)
+      and schedule.to_float(step.from) <= ride.time <= schedule.to_float(step.from) + 1e-8
   }
 
   var ride = Ride {
@@ -76,16 +78,9 @@ pub fn simulate_ride(plan: Plan, size: StepSize, steps: Steps) -> Run {
 
     step = plan.schedule.step_from(now, size)
     end = schedule.to_float(step.to)
-    proof halves_are_steps(step, ride.time)
+    proof step_moves_on(step, ride.time)
     proof schedule.step_is_planned(plan.schedule, step)
-
-    // Halving `size` wouldn't do: a stage shorter than that would be one step in both runs, and
-    // they would agree however wrong they were.
-    if steps is :halved {
-      ride.take_step((schedule.to_float(step.from) + end) / 2.0, step.watts)
-    }
-
-    ride.take_step(end, step.watts)
+    ride.take_step(end, step.watts, steps)
     now = step.to
   }
 
@@ -123,24 +118,48 @@ fn Ride.bend(self) -> Radius? {
 
 // The drive changes sharply where power takes over from the maximum force. Stepping across that
 // gives an error that jumps about with the step size, so two runs could agree by luck.
-fn Ride.take_step(edit self, end: F64, watts: Watts) {
-  proved require @is_on_course()
-  proved require @is_over() or is_next_step(@time, end)
+fn Ride.take_step(edit self, end: F64, watts: Watts, steps: Steps) {
+  proved require @is_on_course() and not @is_over()
+  proved require is_next_step(@time, end)
   claim @is_on_course() and identical(@course, old @course) and identical(@rider, old @rider)
   claim @is_over() or end <= @time <= end + 1e-8
   claim before Ride.cross_line(ride) { ride.is_at_line(old @course) }
+  claim before Ride.take_part(_, _, _, given) { given == steps }
   claim before Ride.advance_to(ride, until, given) {
-    not (old self).is_over()
-      and identical((ride.rider, given), (old @rider, watts))
+    identical((ride.rider, given), (old @rider, watts))
       and old @time <= ride.time
       and until - 1e-8 <= end
   }
 
-  if @is_over() { return }
   if @rider.seconds_until_full_power(@speed, watts, end - @time, @bend()) is some(seconds) {
-    @advance_to(@time + seconds, watts)
+    prove @time <= @time + seconds <= end + 2e-9
+    @take_part(@time + seconds, watts, steps)
   }
 
+  @take_part(end, watts, steps)
+}
+
+// Halving the step size wouldn't do. A stage or a spell at the maximum force that's shorter than
+// half a step would be the same in both runs, and they would agree however wrong they were.
+fn Ride.take_part(edit self, end: F64, watts: Watts, steps: Steps) {
+  proved require @is_on_course()
+  proved require 0.0 <= @time <= end + 6e-9 and 0.0 <= end <= 2.5e6 and end - @time <= 10.5
+  claim @is_on_course() and identical(@course, old @course) and identical(@rider, old @rider)
+  claim old @time <= @time <= max(old @time, end) + 3e-9 and (@is_over() or end <= @time)
+  claim before Ride.cross_line(ride) { ride.is_at_line(old @course) }
+  claim before Ride.advance_to(ride, until, given) {
+    identical((ride.rider, given), (old @rider, watts))
+      and old @time <= ride.time
+      and until <= end + 6e-9
+  }
+
+  claim before Ride.advance_to(ride, until, _) {
+    share = if steps is :halved { 0.5 } else { 1.0 }
+    ride.is_over() or -2e-8 <= (until - ride.time) - share * (end - old @time) <= 2e-8
+  }
+
+  proof middle_is_halfway(@time, end)
+  if steps is :halved { @advance_to((@time + end) / 2.0, watts) }
   @advance_to(end, watts)
 }
 
@@ -240,9 +259,4 @@ spec fn is_in_stretch(stall: Stall, course: [Stretch], i: Int) -> Bool {
 
 spec fn is_part_of(part: Motion, whole: Motion) -> Bool {
   any cut: Motion { whole.begins_with(cut) and cut.begins_with(part) }
-}
-
-spec fn is_share_of(step: Step, share: F64, from: F64, to: F64) -> Bool {
-  length = schedule.to_float(step.to) - schedule.to_float(step.from)
-  -2e-8 <= (to - from) - share * length <= 2e-8
 }

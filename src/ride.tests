@@ -139,7 +139,7 @@ test "in a bend, a step is split where the wheels become fast enough for full po
     rider.seconds_until_full_power(ride.speed, 200.0, 10.0, 23.0) else panic("it's in this step")
   by_hand.advance_to(10.0 + takeover, 200.0)
   by_hand.advance_to(20.0, 200.0)
-  ride.take_step(20.0, 200.0)
+  ride.take_step(20.0, 200.0, :whole)
   expect (ride.speed, ride.meters) == (by_hand.speed, by_hand.meters)
 }
 

@@ -25,15 +25,15 @@ proof fn balance_is_paid_for(
   rider: Rider,
   inertia: F64,
   momentum: F64,
-  max_drive: F64,
+  at_max_force: F64,
   speed: Speed,
   watts: Watts,
   seconds: F64,
 ) {
-  require 2.0 * rider.mass <= inertia <= 2e9, 0.0 <= seconds <= 11.0, 0.0 <= max_drive <= 2e5
+  require 2.0 * rider.mass <= inertia <= 2e9, 0.0 <= seconds <= 11.0
+  require 0.0 <= at_max_force <= 1e9, momentum >= -3e6 or at_max_force == 0.0
   require -1e19 <= momentum <= inertia * speed * (1.0 + 1e-14) + 1e-30
 
-  spec at_max_force = (momentum + max_drive * seconds) / inertia
   spec at_full_power =
     (momentum + (momentum * momentum + 4.0 * inertia * watts * seconds).sqrt()) / (2.0 * inertia)
   spec end = 2.0 * min(at_max_force, at_full_power) - speed
@@ -48,7 +48,6 @@ proof fn balance_is_paid_for(
     prove end <= 2.0 * at_full_power - speed
     prove is_at_most(end, top, 1e-9)
   } else {
-    prove at_max_force <= 0.0
     prove end <= 0.0
   }
 }

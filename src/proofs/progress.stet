@@ -57,26 +57,29 @@ spec fn is_next_step(time: F64, end: F64) -> Bool {
   0.0 <= time < end <= 2e6 and end - time <= 10.1
 }
 
-// Steps are whole microseconds, so rounding can't carry the clock past even half of one.
-proof fn halves_are_steps(step: Step, time: F64) {
+// Steps are whole microseconds, so rounding can't carry the clock past one.
+proof fn step_moves_on(step: Step, time: F64) {
   require 0 <= step.from <= 1_000_000, step.from < step.to <= step.from + 10
 
   spec start = schedule.to_float(step.from)
   spec end = schedule.to_float(step.to)
-  spec middle = (start + end) / 2.0
 
   require start <= time <= start + 1e-8
 
-  claim is_next_step(time, end) and is_share_of(step, 1.0, time, end)
-  claim start <= middle <= end
-    and is_next_step(time, middle)
-    and is_share_of(step, 0.5, time, middle)
-  claim every later: F64 {
-    if middle <= later <= middle + 1e-8 {
-      is_next_step(later, end) and is_share_of(step, 0.5, later, end)
-    }
-  }
+  claim is_next_step(time, end)
 
   prove 0.0 <= start <= 1.1e6 and start + 9e-7 <= end <= start + 10.01
-  prove start + 4e-7 <= middle <= end - 4e-7
+}
+
+proof fn middle_is_halfway(time: F64, end: F64) {
+  require 0.0 <= time <= end + 6e-9, 0.0 <= end <= 2.5e6, end - time <= 10.5
+
+  spec middle = (time + end) / 2.0
+  claim 0.0 <= middle <= end + 6e-9 and middle + 2e-9 <= max(time, end) + 3e-9
+  claim -2e-8 <= (middle - time) - 0.5 * (end - time) <= 2e-8
+  claim every later: F64 {
+    if middle <= later <= max(time, middle + 2e-9) {
+      -2e-8 <= (end - later) - 0.5 * (end - time) <= 2e-8
+    }
+  }
 }
