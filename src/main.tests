@@ -163,3 +163,14 @@ test "a step is really halved when full power takes over in its middle" with sce
     expect run_command("- --step 6.2", input: plan).exit_code == 3
   })
 }
+
+// The two runs agree on every lap time here, and only the stall moves by more than 1 ms.
+test "a rider who stalls in a rejected run is told so, and where" with scenarios {
+  with_tool(() => {
+    coasting = example.replace("220       520", "60 0")
+    rejected = run_command("- --step 0.25", input: coasting)
+    expect rejected.exit_code == 3 and rejected.stdout == ""
+    expect rejected.stderr.contains("stalled in the second bend of lap 8, 1926.3 m from the start")
+    expect not rejected.stderr.contains("the time for lap 8")
+  })
+}
