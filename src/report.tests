@@ -1,4 +1,4 @@
-import ./verdict { Shift }
+import ./verdict { Shift, judge }
 
 const in_a_bend = Stall { cause: :slowed, time: 75.0004, meters: 301.26, place: :first_bend }
 
@@ -80,4 +80,36 @@ test "the printed lap times add up to each printed elapsed time, and to the fini
   ["Finished", distance, "m", "in", time] =
     rows[rows.size - 1].words().list() else panic("the finish comes last")
   expect (number(distance), printed_milliseconds(time)) == (crossings.size * 250, total)
+}
+
+// All that the coach is told about these two runs, on a course of 250 m laps.
+fn told(whole: Run, halved: Run, tolerance: Tolerance) -> Text {
+  lap_ends = List.filled_by(halved.crossings.size + 1, i => Meters.units((i + 1) * 250_000))
+  match judge(whole, halved, tolerance) {
+    :finished(crossings) => finish(lap_ends[..crossings.size], crossings)
+    :stalled(crossings, found) => stall(lap_ends, crossings, found)
+    :rejected(why) => rejection(why, tolerance)
+  }
+}
+
+type Millimeters = Int where 0 <= it <= 10_000
+
+test "whatever the verdict, a rider who stalls is told where, and gets no time for that lap" (
+  laps: List<(Instant, Instant)>,
+  first: Stall?,
+  second: Stall,
+  millimeters: Millimeters,
+  tolerance: Tolerance,
+) {
+  found = Stall { ..second, meters: F64(millimeters) / 1000.0 }
+  whole = Run { crossings: laps.map(lap => lap.0).sorted(), stall: first }
+  halved = Run { crossings: laps.map(lap => lap.1).sorted(), stall: found }
+  lap = laps.size + 1
+
+  text = told(whole, halved, tolerance)
+  rest = text.cut_text("with the step halved").1 else text
+  place =
+    rest.cut_text(" in {found.place.description} of lap {lap}, ").1 else panic("it says: {text}")
+  expect place.cut(' ').0.to_float() is some(meters) and meters.is_near(found.meters, 0.0501)
+  expect not text.contains("lap {lap} by") and not text.contains("Finished")
 }
