@@ -3,7 +3,7 @@
 import unicode
 import ./ride { Instant, Run, Stall, stall_speed, start_allowance }
 import ./track { Meters }
-import ./verdict { Disagreement, Tolerance }
+import ./verdict { Disagreement, Shift, Tolerance }
 
 // Both are in milliseconds.
 pub data Split { lap_time: Int, elapsed: Int }
@@ -53,19 +53,29 @@ pub fn rejection(disagreement: Disagreement, tolerance: Tolerance) -> Text {
   reason = match disagreement {
     :endings(whole, halved) =>
       "the rider {ending(whole)}, but with the step halved {ending(halved)}"
-    :times(shift) => {
-      what = match shift.measure {
-        :lap_time => "the time for lap {shift.lap}"
-        :elapsed_time => "the elapsed time at lap {shift.lap}"
-      }
-
+    :times(shift, halved) => {
       size = shift.size.text().without_trailing_zeros()
       limit = tolerance.text().without_trailing_zeros()
-      "halving the step moved {what} by {size} s, and the tolerance is {limit} s"
+      moved = "halving the step moved {time_name(shift, halved)} by {size} s, and the tolerance is {limit} s"
+      if halved.stall is none {
+        moved
+      } else {
+        "{moved}. With the step halved, the rider {ending(halved)}"
+      }
     }
   }
 
   "rejected as numerically unreliable: {reason}. Try a smaller --step"
+}
+
+fn time_name(shift: Shift, run: Run) -> Text {
+  is_stall = shift.lap > run.crossings.size
+  match shift.measure {
+    :lap_time if is_stall => "the time from the start of lap {shift.lap} to the stall"
+    :elapsed_time if is_stall => "the time of the stall"
+    :lap_time => "the time for lap {shift.lap}"
+    :elapsed_time => "the elapsed time at lap {shift.lap}"
+  }
 }
 
 fn ending(run: Run) -> Text {

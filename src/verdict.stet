@@ -10,7 +10,7 @@ pub type Verdict =
   | stalled(crossings: List<Instant>, stall: Stall)
   | rejected(Disagreement)
 
-pub type Disagreement = endings(whole: Run, halved: Run) | times(Shift)
+pub type Disagreement = endings(whole: Run, halved: Run) | times(Shift, halved: Run)
 
 // How far halving the step moved one time. Laps are numbered from 1.
 pub data Shift { lap: Int, measure: Measure, size: Interval }
@@ -37,10 +37,11 @@ pub fn judge(whole: Run, halved: Run, tolerance: Tolerance) -> Verdict {
   claim if result is :stalled(_, _) { whole.stall is not none }
 
   // A rejection names the time that moved most, and says truly how far.
-  claim if result is :rejected(:times(shift)) {
+  claim if result is :rejected(:times(shift, run)) {
     first = times_of(whole)
     second = times_of(halved)
-    is_true_of(shift, first, second)
+    identical(run, halved)
+      and is_true_of(shift, first, second)
       and every i in 0..first.size { moved_at_most(first, second, i, shift.size.units) }
   }
 
@@ -50,7 +51,7 @@ pub fn judge(whole: Run, halved: Run, tolerance: Tolerance) -> Verdict {
   }
 
   if largest_shift(lap_stops(whole), lap_stops(halved)) is some(shift) and shift.size > tolerance {
-    return :rejected(:times(shift))
+    return :rejected(:times(shift, halved))
   }
 
   stall = halved.stall else return :finished(halved.crossings)

@@ -10,19 +10,22 @@ fn stall_at(crossings: List<Instant>, time: Instant) -> Run {
 
 test "a difference of exactly the tolerance passes, and a nanosecond more doesn't" {
   expect judge(finish([20, 35]), finish([20, 35.001]), 0.001) == :finished([20, 35.001])
-  expect judge(finish([20, 35]), finish([20, 35.001000001]), 0.001)
-    == :rejected(:times(Shift { lap: 2, measure: :lap_time, size: 0.001000001 }))
+  halved = finish([20, 35.001000001])
+  expect judge(finish([20, 35]), halved, 0.001)
+    == :rejected(:times(Shift { lap: 2, measure: :lap_time, size: 0.001000001 }, halved))
   expect judge(finish([20]), finish([20]), 0) == :finished([20])
 }
 
 test "a lap time can move too far although neither of its crossings does" {
-  expect judge(finish([20, 35]), finish([19.9992, 35.0008]), 0.001)
-    == :rejected(:times(Shift { lap: 2, measure: :lap_time, size: 0.0016 }))
+  halved = finish([19.9992, 35.0008])
+  expect judge(finish([20, 35]), halved, 0.001)
+    == :rejected(:times(Shift { lap: 2, measure: :lap_time, size: 0.0016 }, halved))
 }
 
 test "small differences can't add up in the finishing time" {
-  expect judge(finish([20, 35]), finish([20.0008, 35.0016]), 0.001)
-    == :rejected(:times(Shift { lap: 2, measure: :elapsed_time, size: 0.0016 }))
+  halved = finish([20.0008, 35.0016])
+  expect judge(finish([20, 35]), halved, 0.001)
+    == :rejected(:times(Shift { lap: 2, measure: :elapsed_time, size: 0.0016 }, halved))
 }
 
 test "runs that end differently are rejected, whatever the tolerance" {
@@ -33,13 +36,13 @@ test "runs that end differently are rejected, whatever the tolerance" {
 
 test "the time of a stall is held to the tolerance too" {
   expect judge(stall_at([20], 30), stall_at([20], 30.001), 0.001) is :stalled(_, _)
-  expect judge(stall_at([20], 30), stall_at([20], 30.002), 0.001) is :rejected(:times(_))
+  expect judge(stall_at([20], 30), stall_at([20], 30.002), 0.001) is :rejected(:times(_, _))
 }
 
 test "a pursuit passes with a short step, and is rejected with a long one" {
   plan = pursuit(950.0, [Stage { from: 12, watts: 480.0 }])
   expect assess(plan, 0.01, 0.001) == :finished(simulate_ride(plan, 0.01, :halved).crossings)
-  expect assess(plan, 1, 0.001) is :rejected(:times(_))
+  expect assess(plan, 1, 0.001) is :rejected(:times(_, _))
 }
 
 test "a failed start is rejected if the runs put it in different places" {
@@ -57,6 +60,7 @@ test "a failed start is rejected if the runs put it in different places" {
 }
 
 test "of times that moved equally far, a rejection names the first" {
-  expect judge(finish([20, 35]), finish([21, 36]), 0.001)
-    == :rejected(:times(Shift { lap: 1, measure: :lap_time, size: 1 }))
+  halved = finish([21, 36])
+  expect judge(finish([20, 35]), halved, 0.001)
+    == :rejected(:times(Shift { lap: 1, measure: :lap_time, size: 1 }, halved))
 }
