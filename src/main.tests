@@ -174,3 +174,15 @@ test "a rider who stalls in a rejected run is told so, and where" with scenarios
     expect not rejected.stderr.contains("the time for lap 8")
   })
 }
+
+// The runs put this start between 5 and 10 cm apart.
+test "a failed start that's rejected for its place isn't given the same place twice"
+    with scenarios {
+  with_tool(() => {
+    rejected = run_command("- --step 2", input: "{figures}\npower 0 2.1")
+    expect rejected.exit_code == 3
+    (whole, some(halved)) =
+      rejected.stderr.cut_text(", but with the step halved ") else panic("it compares the runs")
+    expect not whole.ends_with(halved.cut_text(". Try").0)
+  })
+}
