@@ -132,3 +132,21 @@ test "whatever the verdict, a rider who stalls is told where, and gets no time f
   expect place.cut(' ').0.to_float() is some(meters) and meters.is_near(found.meters, 0.0501)
   expect not text.contains("lap {lap} by") and not text.contains("Finished")
 }
+
+type Nearby = Int where 0 <= it <= 200
+
+test "runs that are rejected for ending differently are described differently" (
+  millimeters: Millimeters,
+  apart: (Nearby, Nearby),
+  laps: (Bool, Bool),
+  cause: ride.StallCause,
+) {
+  runs = [(apart.0, laps.0), (apart.1, laps.1)].map(((further, has_lap)) => Run {
+    crossings: if has_lap { [5] } else { [] },
+    stall: Stall { ..in_a_bend, cause, meters: F64(millimeters + further) / 1000.0 },
+  })
+
+  if told(runs[0], runs[1], 0).cut_text(", but with the step halved ") is (whole, some(halved)) {
+    expect not whole.ends_with(halved.cut_text(". Try").0)
+  }
+}
