@@ -46,13 +46,13 @@ pub fn stall(lap_ends: [Meters], crossings: [Instant], found: Stall) -> Text {
     :never_got_going => "The rider didn't reach {stall_speed} m/s within {start_allowance} s."
   }
 
-  "{laps}Stalled {stall_location(crossings.size + 1, found)}.\n{cause} There is no finishing time."
+  "{laps}Stalled {stall_location(crossings.size + 1, found, decimals: 1)}.\n{cause} There is no finishing time."
 }
 
 pub fn rejection(disagreement: Disagreement, tolerance: Tolerance) -> Text {
   reason = match disagreement {
-    :endings(whole, halved) =>
-      "the rider {ending(whole)}, but with the step halved {ending(halved)}"
+    // Failed starts are rejected at 5 cm apart, so it takes centimeters to show the difference.
+    :endings(whole, halved) => "the rider {ending(whole, decimals: 2)}, but with the step halved {ending(halved, decimals: 2)}"
     :times(shift, halved) => {
       size = shift.size.text().without_trailing_zeros()
       limit = tolerance.text().without_trailing_zeros()
@@ -60,7 +60,7 @@ pub fn rejection(disagreement: Disagreement, tolerance: Tolerance) -> Text {
       if halved.stall is none {
         moved
       } else {
-        "{moved}. With the step halved, the rider {ending(halved)}"
+        "{moved}. With the step halved, the rider {ending(halved, decimals: 1)}"
       }
     }
   }
@@ -78,14 +78,14 @@ fn time_name(shift: Shift, run: Run) -> Text {
   }
 }
 
-fn ending(run: Run) -> Text {
+fn ending(run: Run, decimals: Int) -> Text {
   found = run.stall else return "finished"
-  "stalled {stall_location(run.crossings.size + 1, found)}"
+  "stalled {stall_location(run.crossings.size + 1, found, decimals)}"
 }
 
-fn stall_location(lap: Int, found: Stall) -> Text {
+fn stall_location(lap: Int, found: Stall, decimals: Int) -> Text {
   time = clock(milliseconds(found.time))
-  "in {found.place.description} of lap {lap}, {found.meters.to_fixed(1)} m from the start, at {time}"
+  "in {found.place.description} of lap {lap}, {found.meters.to_fixed(decimals)} m from the start, at {time}"
 }
 
 fn lap_table(lap_ends: [Meters], crossings: [Instant]) -> Text {

@@ -60,7 +60,7 @@ test "a rejection says where a doubtful stall was, and gives no finishing time" 
   finished = Run { crossings: [30, 80], stall: none }
   expect rejection(:endings(finished, Run { crossings: [30], stall: in_a_bend }), 0.001)
     == "rejected as numerically unreliable: the rider finished, but with the step halved stalled "
-      + "in the first bend of lap 2, 301.3 m from the start, at 1:15.000. Try a smaller --step"
+      + "in the first bend of lap 2, 301.26 m from the start, at 1:15.000. Try a smaller --step"
 }
 
 // Reads back a time such as 19.825 or 4:11.545.
