@@ -179,3 +179,8 @@ test "a comment that ends in a lone CR doesn't swallow the next line" {
   expect parse("{sample}\n# ease off\rpower 60") fails Mistake { line: 11, problem: :bad_power }
   expect parse("{sample.replace("\n", "\r\n")}\r\npower 60") fails Mistake { line: 10, .. }
 }
+
+// Some editors and note-taking apps put this character in for Shift+Return.
+test "a comment that ends in a Unicode line separator doesn't swallow the next line" {
+  expect parse("{sample}\n# ease off\u{2028}power 60 0") == parse("{sample}\npower 60 0")
+}
