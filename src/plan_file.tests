@@ -184,3 +184,28 @@ test "a comment that ends in a lone CR doesn't swallow the next line" {
 test "a comment that ends in a Unicode line separator doesn't swallow the next line" {
   expect parse("{sample}\n# ease off\u{2028}power 60 0") == parse("{sample}\npower 60 0")
 }
+
+// These are all of Unicode's mandatory line breaks (UAX #14).
+table LineBreak       | text: Str {
+  lf                  | "\n"
+  cr_lf               | "\r\n"
+  cr                  | "\r"
+  vertical_tab        | "\u{b}"
+  form_feed           | "\u{c}"
+  next_line           | "\u{85}"
+  line_separator      | "\u{2028}"
+  paragraph_separator | "\u{2029}"
+}
+
+test "every line is read and counted, however the one before it ends" (
+  endings: [(LineBreak, Bool); 9],
+) {
+  var text = ""
+  for i, line in sample.lines() {
+    (line_break, has_comment) = endings[i]
+    text.add("{line}{if has_comment { " # café … 5 € " } else { "" }}{line_break.text}")
+  }
+
+  expect parse(text) == parse(sample)
+  expect parse("{text}power 60") fails Mistake { line: 10, problem: :bad_power }
+}
