@@ -15,7 +15,7 @@
 
 ## Other rules
 - Only one of a plan's mistakes is reported. That's the first line with a mistake of form or a bad `power` line, or else the first figure, in README.md's order, that's missing or has a bad value.
-- A line ends with LF, CR LF or a lone CR.
+- A line ends with any of Unicode's line breaks: LF, CR LF, a lone CR, VT, FF, U+0085, U+2028 or U+2029.
 - A length with more than 3 decimals is refused, not rounded. So 4000 m on a track of 333.332 m ends with a thirteenth lap of 16 mm.
 - Lap times are differences of rounded elapsed times, so identical laps can differ by a millisecond.
 - A rider who reaches the finish at the very moment of a stall has finished.

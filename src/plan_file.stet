@@ -54,9 +54,7 @@ pub fn parse(text: Str) -> Plan {
   var figures = Figures {}
   var schedule: Schedule? = none
 
-  // A lone CR ends a line too, or a comment would hide whatever an editor shows below it.
-  plain = text.trim_prefix("\u{feff}").replace("\r\n", "\n").replace("\r", "\n")
-  for index, content in plain.lines() {
+  for index, content in with_plain_line_ends(text.trim_prefix("\u{feff}")).lines() {
     line = index + 1
     words = content.cut('#').0.words().list()
     name = words.first() else continue
@@ -87,6 +85,16 @@ pub fn parse(text: Str) -> Plan {
     },
     schedule: schedule else fail Mistake { line: none, problem: :no_power },
   }
+}
+
+// Each of Unicode's line breaks ends a line, or a comment could hide what an editor shows below it.
+fn with_plain_line_ends(text: Str) -> Text {
+  var plain: Text = text
+  for line_break in ["\r\n", "\r", "\u{b}", "\u{c}", "\u{85}", "\u{2028}", "\u{2029}"] {
+    plain = plain.replace(line_break, "\n")
+  }
+
+  plain
 }
 
 fn parse_stage(words: [Str]) -> Stage? {
