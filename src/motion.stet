@@ -145,7 +145,14 @@ fn Rider.speed_after(self, speed: Speed, watts: F64, seconds: F64, lean: Lean) -
   max(2.0 * min(mean_at_max_force, mean_at_full_power) - speed, 0.0)
 }
 
-pub fn Motion.distance(self) -> F64 { @wheel_ratio * (@start_speed + @end_speed) / 2.0 * @seconds }
+pub fn Motion.distance(self) -> F64 {
+  // The wheels go at least as far as the body does.
+  claim if 1.0 <= @wheel_ratio <= 1.6 and 0.0 <= @seconds <= 11.0 {
+    result >= (@start_speed + @end_speed) / 2.0 * @seconds
+  }
+
+  @wheel_ratio * (@start_speed + @end_speed) / 2.0 * @seconds
+}
 
 // Returns the first part of this motion.
 pub fn Motion.until_time(self, seconds: F64) -> Motion {

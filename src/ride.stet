@@ -104,10 +104,13 @@ type Ride {
   crossings: List<Instant> = [],
   stall: Stall? = none,
   speed_ridden_to: ProofOnly<F64> = proof_only(0.0),
+  top_speed: ProofOnly<F64> = proof_only(0.0),
 }
   // The rider starts at rest, and only `follow` changes that.
   claim identical(@speed, @speed_ridden_to)
-  claim @is_under_way or @speed < 1.0  // Whoever has reached 1 m/s can stall by slowing.
+
+  // Whoever has reached 1 m/s can stall by slowing, and nobody else can.
+  claim @speed <= @top_speed and @is_under_way == (@top_speed >= 1.0)
 
 fn Ride.is_over(self) -> Bool { @stall is not none or @stretches_done == @course.size }
 
@@ -238,14 +241,25 @@ fn Ride.seconds_until_stall(self, next: Motion) -> F64? {
 fn Ride.follow(edit self, next: Motion) {
   claim @is_under_way == (old @is_under_way or next.end_speed >= 1.0)
 
+  // No riding is left off the clock, where it would be free.
+  claim identical(@time, old @time + next.seconds)
+
   @time += next.seconds
   @meters += next.distance()
   @speed = next.end_speed
   @speed_ridden_to = proof_only(next.end_speed)
+  @top_speed = proof_only(max(@top_speed, next.end_speed))
   if @speed >= stall_speed { @is_under_way = true }
 }
 
-fn Ride.cross_line(edit self) { @crossings.push(@instant()) }
+fn Ride.cross_line(edit self) {
+  // The lap gets the time on the clock, and the earlier laps keep theirs.
+  claim @crossings.size == old @crossings.size + 1
+    and @crossings[..old @crossings.size] == old @crossings
+  claim (@time * 1e9).round().to_int() == some(@crossings[old @crossings.size].units)
+
+  @crossings.push(@instant())
+}
 
 fn Ride.instant(self) -> Instant {
   Instant.units((@time * 1e9).round().to_int() else panic("a ride ends within two days"))
