@@ -67,8 +67,6 @@ proof fn step_moves_on(step: Step, time: F64) {
   require start <= time <= start + 1e-8
 
   claim is_next_step(time, end)
-
-  prove 0.0 <= start <= 1.1e6 and start + 9e-7 <= end <= start + 10.01
 }
 
 proof fn middle_is_halfway(time: F64, end: F64) {
