@@ -20,7 +20,7 @@
 - Of two `?` lines with no target between them, the second is the mistake.
 - In M:SS, M is any number of digits, so an hour is 60:00. It has no sign or exponent, and a point needs a digit after it. A target's lap is only digits.
 - A line ends with any of Unicode's line breaks: LF, CR LF, a lone CR, VT, FF, U+0085, U+2028 or U+2029.
-- A length or a time with too many decimals is refused, not rounded.
+- A length or a time with too many decimals is refused, not rounded. Zeros at the end don't count.
 - The maximum starting force limits the drive for the whole ride.
 - Lap times are differences of rounded elapsed times, so identical laps can differ by a millisecond.
 - "Before rounding" means to the nanosecond, which is how a run times its laps. So a lap that's printed at its target's very time may have missed it.

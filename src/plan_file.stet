@@ -42,7 +42,7 @@ pub fn Mistake.message(self) -> Text {
     :repeated(figure) => "{figure.name} is given twice"
     :bad_value(figure) => "{figure.name} needs one number from {figure.allowed}"
     :no_power => "there is no schedule. Add a line such as 'power 0 450'"
-    :bad_power => "expected 'power SECONDS WATTS', with 0 to 1000000 seconds (at most 6 decimals) and 0 to 100000 watts"
+    :bad_power => "expected 'power SECONDS WATTS', with 0 to 1000000 seconds (at most 6 decimals) and 0 to 100000 watts. SECONDS may be M:SS"
     :first_power_is_late => "the first power line must be at 0 seconds"
     :power_out_of_order => "each power line must be at a later time than the one before"
   }
@@ -99,7 +99,24 @@ fn with_plain_line_ends(text: Str) -> Text {
 
 fn parse_stage(words: [Str]) -> Stage? {
   [from, watts] = words else return none
-  Stage { from: try RaceTime.of(try Seconds.read(from)), watts: try Watts.of(try watts.to_float()) }
+  Stage {
+    from: try RaceTime.of(try parse_time<Seconds>(from)),
+    watts: try Watts.of(try watts.to_float()),
+  }
+}
+
+// Reads seconds or M:SS, with no more decimals than a T has.
+fn parse_time<T: Decimal>(word: Str) -> T? {
+  (minutes, some(seconds)) = word.cut(':') else return T.read(word)
+  (whole, decimals) = seconds.cut('.')
+  if whole.size != 2 or (try whole.parse_digits(10)) >= 60 { return none }
+  if decimals is some(digits) and (digits.is_empty() or digits.bytes.any(c => not c.is_digit())) {
+    return none
+  }
+
+  minute = try T.from_ratio(60, 1, :half_even)
+  whole_minutes = try minute.mul_div(try minutes.parse_digits(10), 1, :half_even)
+  whole_minutes.checked_add(try T.read(seconds))
 }
 
 fn add_stage(edit schedule: Schedule?, stage: Stage, line: Int) {

@@ -87,6 +87,32 @@ test "a time with more than 6 decimals is refused, not rounded" {
   expect parse("{sample}\npower 20.0000001 500") fails Mistake { line: 10, problem: :bad_power }
 }
 
+test "a time may be minutes and seconds" {
+  (clock, seconds) = each(
+    ("0:13", "13"),
+    ("1:06", "66"),
+    ("01:59.999999", "119.999999"),
+    ("60:00.50", "3600.5"),
+    ("1:06.500000000000000000000", "66.5"),
+    ("16666:40", "1000000"),
+  )
+
+  expect parse("{sample}\npower {clock} 500") == parse("{sample}\npower {seconds} 500")
+}
+
+const bad_clocks = [
+  "1:6", "1:6.5", "1:006", "1:60", "1:", ":30", "1:00:00", "1.5:00", "1e1:00", "+1:00", "-0:30",
+  "1:+6", "1:-6", "1:.5", "1:06.", "1:06.5e1", "1:06.+5", "1:06,5", "1:06.0000001", "16666:40.001",
+  "153722867280:59", "9223372036854775807:00", "99999999999999999999:00",
+]
+
+test "minutes and seconds are refused unless they're M:SS and in range" {
+  expect parse("{sample}\npower {each(bad_clocks)} 500") fails Mistake {
+    line: 10,
+    problem: :bad_power,
+  }
+}
+
 type Gap = RaceTime where 0.000001 <= it <= 1000
 type LaterStages = List<(Gap, Watts)> where it.size <= 100
 
@@ -158,7 +184,7 @@ test "each mistake says what to write" {
   expect message_for(figures) == "there is no schedule. Add a line such as 'power 0 450'"
   expect message_for("power 0")
     == "line 1: expected 'power SECONDS WATTS', with 0 to 1000000 seconds (at most 6 decimals) "
-      + "and 0 to 100000 watts"
+      + "and 0 to 100000 watts. SECONDS may be M:SS"
   expect message_for("power 1 500") == "line 1: the first power line must be at 0 seconds"
   expect message_for("power 0 500\npower 0 400")
     == "line 2: each power line must be at a later time than the one before"
