@@ -63,33 +63,71 @@ pub fn simulate_ride(plan: Plan, size: StepSize, steps: Steps) -> Run {
       and schedule.to_float(step.from) <= ride.time <= schedule.to_float(step.from) + 1e-8
   }
 
-  var ride = Ride {
-    rider: plan.rider,
-    radius: plan.track.radius(),
-    course: plan.track.course(plan.distance),
+  var progress = Progress.at_gun(plan)
+  while not progress.ride.is_over() {
+    invariant identical(progress.ride.course, course) and identical(progress.ride.rider, plan.rider)
+
+    progress.take_next_step(plan.schedule, size, steps)
   }
 
-  var now: RaceTime = 0
-  while not ride.is_over() {
-    invariant ride.is_on_course()
-      and identical(ride.course, course)
-      and identical(ride.rider, plan.rider)
-    invariant ride.is_over() or schedule.to_float(now) <= ride.time <= schedule.to_float(now) + 1e-8
-
-    step = plan.schedule.step_from(now, size)
-    end = schedule.to_float(step.to)
-    proof step_moves_on(step, ride.time)
-    proof schedule.step_is_planned(plan.schedule, step)
-    ride.take_step(end, step.watts, steps)
-    now = step.to
-  }
-
+  ride = progress.ride
   proof if ride.stall is some(stall) {
     prove is_in_stretch(stall, course, ride.stretches_done)
     stall_is_in_its_lap(stall, course, ride.stretches_done, lap_ends)
   }
 
   Run { crossings: ride.crossings, stall: ride.stall }
+}
+
+// A run that's paused between two steps. Copies of it can go on with different powers, so trying
+// one doesn't mean riding again from the gun.
+pub type Progress { ride: Ride, now: RaceTime }
+  claim @ride.is_on_course()
+  claim @ride.is_over() or schedule.to_float(@now) <= @ride.time <= schedule.to_float(@now) + 1e-8
+
+pub fn Progress.at_gun(plan: Plan) -> Progress {
+  ride = Ride {
+    rider: plan.rider,
+    radius: plan.track.radius(),
+    course: plan.track.course(plan.distance),
+  }
+
+  Progress { ride, now: 0 }
+}
+
+// Rides on with the step halved, and takes each step that begins before `time`.
+pub fn Progress.ride_until(edit self, time: RaceTime, powers: Schedule, size: StepSize) {
+  while @now < time and not @ride.is_over() { @take_next_step(powers, size, :halved) }
+}
+
+// Whether riding on with the step halved would end this lap at or before the deadline.
+pub fn Progress.ends_lap_by(
+  self,
+  lap: Int,
+  deadline: Instant,
+  powers: Schedule,
+  size: StepSize,
+) -> Bool {
+  // The last step isn't cut short at the deadline, since the real run's won't be.
+  var trial = copy self
+  while trial.ride.crossings.size < lap
+      and trial.now.units * 1000 <= deadline.units
+      and not trial.ride.is_over() {
+    trial.take_next_step(powers, size, :halved)
+  }
+
+  trial.ride.crossings.get(lap - 1) is some(crossing) and crossing <= deadline
+}
+
+fn Progress.take_next_step(edit self, powers: Schedule, size: StepSize, steps: Steps) {
+  proved require not @ride.is_over()
+
+  step = powers.step_from(@now, size)
+  end = schedule.to_float(step.to)
+  proof step_moves_on(step, @ride.time)
+  proof schedule.step_is_planned(powers, step)
+  @ride.take_step(end, step.watts, steps)
+  @now = step.to
 }
 
 type Ride {

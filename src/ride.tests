@@ -197,3 +197,25 @@ test "a long step from rest in a tight bend isn't mistaken for a stall" {
   plan = Plan { ..pursuit(100_000.0, [], rider), track: Track { straight: 0, bend: 20 } }
   expect simulate_ride(Plan { ..plan, distance: 30 }, 10, each(Steps.all)).stall is none
 }
+
+test "a run that's paused and resumed ends each lap at the same nanosecond" {
+  plan = pursuit(950.0, [Stage { from: 12.345, watts: 480.0 }, Stage { from: 40, watts: 0.0 }])
+  size: StepSize = each(0.1, 0.7, 10)
+  crossings = simulate_ride(plan, size, :halved).crossings
+  expect 2 < crossings.size < 16
+
+  var paused = Progress.at_gun(plan)
+  paused.ride_until(each(0, 12.345, 33.33, 1000), plan.schedule, size)
+  for i, time in crossings {
+    expect paused.ends_lap_by(i + 1, time, plan.schedule, size)
+    expect not paused.ends_lap_by(i + 1, time - 0.000000001, plan.schedule, size)
+  }
+
+  expect not paused.ends_lap_by(crossings.size + 1, 1_000_000, plan.schedule, size)
+}
+
+// Rounding can leave the last hair of the lap to the step that begins at the deadline.
+test "a lap that ends just as a step does is in time" {
+  plan = Plan { ..pursuit(100_000.0, [], Rider { ..frictionless, max_force: 80.0 }), distance: 200 }
+  expect Progress.at_gun(plan).ends_lap_by(1, 20, plan.schedule, each(0.01, 0.02, 0.1, 0.2, 0.5))
+}
