@@ -4,7 +4,7 @@ import ./motion { Watts }
 import ./ride { Instant, Plan, Progress }
 import ./schedule { RaceTime, Schedule, StepSize }
 
-type Tenths = Decimal(1)
+pub type Tenths = Decimal(1)
 
 // The watts that a `?` can be given.
 pub type Power = Tenths where 0 <= it <= 3000

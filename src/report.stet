@@ -1,6 +1,7 @@
 // Words a verdict for the coach.
 
 import unicode
+import ./pacing { Found, Target, max_power }
 import ./ride { Instant, Run, Stall, stall_speed, start_allowance }
 import ./track { Meters }
 import ./verdict { Disagreement, Shift, Tolerance }
@@ -66,6 +67,27 @@ pub fn rejection(disagreement: Disagreement, tolerance: Tolerance) -> Text {
   }
 
   "rejected as numerically unreliable: {reason}. Try a smaller --step"
+}
+
+// The lines to put in place of the plan's `?` lines, and then a blank one, if there are any.
+pub fn powers(found: [Found]) -> Text {
+  if found.is_empty() { "" } else { "{found.map(power_line).join("\n")}\n\n" }
+}
+
+fn power_line(found: Found) -> Text {
+  from = found.from.text().without_trailing_zeros()
+  time = clock(milliseconds(found.target.time))
+  "power {from} {found.power}  # lap {found.target.lap} by {time}"
+}
+
+// Says how this run missed its target. A stall in a later lap gets a message of its own.
+pub fn out_of_reach(target: Target, run: Run) -> List<Text> {
+  watts = max_power.text().without_trailing_zeros()
+  start = "line {target.line}: out of reach: at {watts} W the rider"
+  ended = ending(run, decimals: 1)
+  crossing = run.crossings.get(target.lap - 1) else return ["{start} {ended}"]
+  late = "{start} ends lap {target.lap} at {clock(milliseconds(crossing))}"
+  if run.stall is none { [late] } else { [late, "the rider then {ended}"] }
 }
 
 fn time_name(shift: Shift, run: Run) -> Text {

@@ -63,6 +63,34 @@ test "a rejection says where a doubtful stall was, and gives no finishing time" 
       + "in the first bend of lap 2, 301.26 m from the start, at 1:15.000. Try a smaller --step"
 }
 
+test "a found power has its start without trailing zeros, and its watts to one decimal" {
+  target = Target { line: 9, stage: 1, lap: 4, time: 71.5 }
+  expect powers([]) == ""
+  expect powers([
+    Found { target, from: 0, power: 0 },
+    Found { target, from: 12.000001, power: 372.1 },
+    Found { target: Target { ..target, lap: 220, time: 3600 }, from: 100, power: 3000 },
+  ]) == """
+    power 0 0.0  # lap 4 by 1:11.500
+    power 12.000001 372.1  # lap 4 by 1:11.500
+    power 100 3000.0  # lap 220 by 60:00.000
+
+
+    """
+}
+
+test "a target that's out of reach gets its lap's time, and any stall is placed" {
+  target = Target { line: 9, stage: 1, lap: 1, time: 20 }
+  late = "line 9: out of reach: at 3000 W the rider ends lap 1 at 0:30.000"
+  place = "stalled in the first bend of lap 2, 301.3 m from the start, at 1:15.000"
+  stalled = Run { crossings: [30], stall: in_a_bend }
+
+  expect out_of_reach(target, Run { crossings: [30, 80], stall: none }) == [late]
+  expect out_of_reach(target, stalled) == [late, "the rider then {place}"]
+  expect out_of_reach(Target { ..target, lap: 2 }, stalled)
+    == ["line 9: out of reach: at 3000 W the rider {place}"]
+}
+
 // Reads back a time such as 19.825 or 4:11.545.
 fn printed_milliseconds(time: Str) -> Int {
   (minutes, rest): (Str, Str) = if time.cut(':') is (before, some(after)) {
