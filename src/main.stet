@@ -1,9 +1,10 @@
 import cli
 import io
 import system
+import ./pacing
 import ./plan_file
 import ./report
-import ./ride { Plan }
+import ./ride { Plan, Run }
 import ./schedule { StepSize }
 import ./verdict { Tolerance, Verdict }
 
@@ -11,8 +12,10 @@ const exit_finished: u8 = 0
 const exit_stalled: u8 = 1
 const exit_bad_input: u8 = 2
 const exit_unreliable: u8 = 3
+const exit_out_of_reach: u8 = 4
 
-// Simulates a track pursuit from a power schedule, and prints the lap times.
+// Simulates a track pursuit from a power schedule, and prints the lap times. It first finds the
+// least power for each ? in the schedule that meets its target time.
 data Options {
   plan: cli.FileOrDash,          // the track, the rider and the schedule, or - for standard input
   step: StepSize = 0.01,         // the time step, as a plain decimal
@@ -24,10 +27,18 @@ Options is cli.Cli {
 }
 
 fn main() -> u8 {
-  // The one ride that's assessed is the plan as it was read, with the coach's step and tolerance.
+  // Powers are found once, for the plan as it was read and with the coach's step.
+  claim pacing.find_powers.calls.size <= 1
+  claim before pacing.find_powers(request, step) {
+    (last plan_file.parse returned parsed and identical(request, parsed))
+      and last cli.read<Options> returned options
+      and step == options.step
+  }
+
+  // The one ride that's assessed is the plan with those powers, at the coach's step and tolerance.
   claim verdict.assess.calls.size <= 1
   claim before verdict.assess(plan, step, tolerance) {
-    (last plan_file.parse returned parsed and identical(plan, parsed))
+    (last pacing.find_powers returned paced and identical(plan, paced.plan))
       and last cli.read<Options> returned options
       and (step, tolerance) == (options.step, options.tolerance)
   }
@@ -52,21 +63,35 @@ fn main() -> u8 {
   }
 
   // A comment may be in any encoding. Anywhere else, a replaced byte is refused as a mistake.
-  plan = plan_file.parse(contents.utf8_lossy()) catch mistake {
+  request = plan_file.parse(contents.utf8_lossy()) catch mistake {
     return complain(exit_bad_input, mistake.message())
   }
 
-  lap_ends = plan.track.lap_ends(plan.distance)
-  match verdict.assess(plan, options.step, options.tolerance) {
-    :finished(crossings) => {
-      Console.print(report.finish(lap_ends, crossings))
-      exit_finished
-    }
-    :stalled(crossings, stall) => {
-      Console.print(report.stall(lap_ends, crossings, stall))
-      exit_stalled
-    }
-    :rejected(why) => complain(exit_unreliable, report.rejection(why, options.tolerance))
+  paced = pacing.find_powers(request, options.step)
+  run = match verdict.assess(paced.plan, options.step, options.tolerance) {
+    :finished(crossings) => Run { crossings, stall: none }
+    :stalled(crossings, stall) => Run { crossings, stall }
+    :rejected(why) => return complain(exit_unreliable, report.rejection(why, options.tolerance))
+  }
+
+  if paced.out_of_reach is some(target) {
+    for message in report.out_of_reach(target, run) { _ = complain(exit_out_of_reach, message) }
+    return exit_out_of_reach
+  }
+
+  // The search only rode parts of the race, so its answer is checked against the whole run.
+  if not paced.found.all(found => found.target.is_met_by(run.crossings)) {
+    panic("the whole run should meet each target that its trial met")
+  }
+
+  powers = report.powers(paced.found)
+  lap_ends = paced.plan.track.lap_ends(paced.plan.distance)
+  if run.stall is some(stall) {
+    Console.print(powers + report.stall(lap_ends, run.crossings, stall))
+    exit_stalled
+  } else {
+    Console.print(powers + report.finish(lap_ends, run.crossings))
+    exit_finished
   }
 }
 

@@ -15,6 +15,10 @@ pub type Lap = Int where it >= 1
 // Asks for the power in one stage of the schedule that ends this lap by this time.
 pub data Target { line: Int, stage: Size, lap: Lap, time: Instant }
 
+pub fn Target.is_met_by(self, crossings: [Instant]) -> Bool {
+  @lap <= crossings.size and crossings[@lap - 1] <= @time
+}
+
 // A plan in which the watts of each target's stage are still to be found. The targets are in order,
 // and no target's stage begins before the previous target's time.
 pub data Request { plan: Plan, targets: List<Target> }

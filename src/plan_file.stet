@@ -1,9 +1,11 @@
-// Reads a coach's plan: a line of `NAME VALUE` for each figure, and of `power SECONDS WATTS` for
-// each stage of the schedule. A # begins a comment.
+// Reads a coach's plan: a line of `NAME VALUE` for each figure, of `power SECONDS WATTS` for each
+// stage of the schedule, and of `target LAP TIME` for each power that's a `?`. A # begins a
+// comment.
 
 import ./cornering { Height }
 import ./motion { AirDensity, DragArea, Force, Mass, Rider, RollingResistance, Watts }
-import ./ride { Plan }
+import ./pacing { Lap, Request, Target }
+import ./ride { Instant, Plan }
 import ./schedule { RaceTime, Schedule, Seconds, Stage }
 import ./track { BendLength, Distance, Meters, StraightLength, Track }
 
@@ -28,6 +30,14 @@ pub type Problem =
   | bad_power
   | first_power_is_late
   | power_out_of_order
+  | power_before_target
+  | second_unknown
+  | unknown_without_target
+  | bad_target
+  | target_without_unknown
+  | target_out_of_order
+  | lap_out_of_order
+  | lap_after_finish(last_lap: Int)
 
 // The line is none where the mistake is that something is missing.
 pub data Mistake { line: Int?, problem: Problem }
@@ -36,31 +46,41 @@ pub fn Mistake.message(self) -> Text {
   what: Text = match @problem {
     :unknown_name(name) => {
       names = Figure.all.map(figure => figure.name).join(", ")
-      "unknown name '{name}'. The names are {names} and power"
+      "unknown name '{name}'. The names are {names}, power and target"
     }
     :missing(figure) => "{figure.name} is missing"
     :repeated(figure) => "{figure.name} is given twice"
     :bad_value(figure) => "{figure.name} needs one number from {figure.allowed}"
     :no_power => "there is no schedule. Add a line such as 'power 0 450'"
-    :bad_power => "expected 'power SECONDS WATTS', with 0 to 1000000 seconds (at most 6 decimals) and 0 to 100000 watts. SECONDS may be M:SS"
+    :bad_power => "expected 'power SECONDS WATTS', with 0 to 1000000 seconds (at most 6 decimals) and 0 to 100000 watts. SECONDS may be M:SS, and WATTS may be ?"
     :first_power_is_late => "the first power line must be at 0 seconds"
     :power_out_of_order => "each power line must be at a later time than the one before"
+    :power_before_target => "a power line can't be at an earlier time than the target before it"
+    :second_unknown => "the previous ? needs a target line before this one"
+    :unknown_without_target => "this ? needs a target line after it"
+    :bad_target => "expected 'target LAP TIME', with a whole lap from 1 and up to 1000000 seconds (at most 3 decimals). TIME may be M:SS"
+    :target_without_unknown =>
+      "each target needs a power line of its own before it, with ? for its watts"
+    :target_out_of_order => "a target must be at a later time than the power line before it"
+    :lap_out_of_order => "each target must be for a later lap than the one before"
+    :lap_after_finish(last_lap) => "the race ends with lap {last_lap}"
   }
 
   if @line is some(line) { "line {line}: {what}" } else { what }
 }
 
-pub fn parse(text: Str) -> Plan {
+pub fn parse(text: Str) -> Request {
   var figures = Figures {}
-  var schedule: Schedule? = none
+  var timeline = Timeline {}
 
   for index, content in with_plain_line_ends(text.trim_prefix("\u{feff}")).lines() {
     line = index + 1
     words = content.cut('#').0.words().list()
     name = words.first() else continue
     if name == "power" {
-      stage = parse_stage(words[1..]) else fail Mistake { line, problem: :bad_power }
-      add_stage(edit schedule, stage, line)
+      timeline.add_power(words[1..], line)
+    } else if name == "target" {
+      timeline.add_target(words[1..], line)
     } else {
       figure = Figure.from_name(name) else fail Mistake { line, problem: :unknown_name(name) }
       [_, value] = words else fail Mistake { line, problem: :bad_value(figure) }
@@ -69,7 +89,11 @@ pub fn parse(text: Str) -> Plan {
     }
   }
 
-  Plan {
+  if timeline.unknown is some(unknown) {
+    fail Mistake { line: unknown.line, problem: :unknown_without_target }
+  }
+
+  plan = Plan {
     distance: figures.length(:distance_m, it => Distance.of(it)),
     track: Track {
       straight: figures.length(:straight_m, it => StraightLength.of(it)),
@@ -83,8 +107,15 @@ pub fn parse(text: Str) -> Plan {
       air_density: figures.number(:air_density_kg_m3, it => AirDensity.of(it)),
       height: figures.number(:center_of_mass_m, it => Height.of(it)),
     },
-    schedule: schedule else fail Mistake { line: none, problem: :no_power },
+    schedule: timeline.schedule else fail Mistake { line: none, problem: :no_power },
   }
+
+  last_lap = plan.track.lap_ends(plan.distance).size
+  if timeline.targets.first_where(it => it.lap > last_lap) is some(target) {
+    fail Mistake { line: target.line, problem: :lap_after_finish(last_lap) }
+  }
+
+  Request { plan, targets: timeline.targets }
 }
 
 // Each of Unicode's line breaks ends a line, or a comment could hide what an editor shows below it.
@@ -97,12 +128,58 @@ fn with_plain_line_ends(text: Str) -> Text {
   plain
 }
 
-fn parse_stage(words: [Str]) -> Stage? {
-  [from, watts] = words else return none
-  Stage {
-    from: try RaceTime.of(try parse_time<Seconds>(from)),
-    watts: try Watts.of(try watts.to_float()),
+// The power and target lines so far. `unknown` is a `?` that has no target yet.
+type Timeline { schedule: Schedule? = none, targets: List<Target> = [], unknown: Unknown? = none }
+type Unknown { line: Int, stage: Size }
+
+fn Timeline.add_power(edit self, words: [Str], line: Int) {
+  (from, watts) = parse_power(words) else fail Mistake { line, problem: :bad_power }
+  stage = @schedule?.stages.size else 0
+
+  // The search replaces the 0 W that stands in for a `?`.
+  add_stage(edit @schedule, Stage { from, watts: watts else 0.0 }, line)
+  if @targets.last() is some(target) and ride.to_instant(from) < target.time {
+    fail Mistake { line, problem: :power_before_target }
   }
+
+  if watts is none {
+    if @unknown is not none { fail Mistake { line, problem: :second_unknown } }
+    @unknown = Unknown { line, stage }
+  }
+}
+
+fn Timeline.add_target(edit self, words: [Str], line: Int) {
+  (lap, time) = parse_target(words) else fail Mistake { line, problem: :bad_target }
+  unknown = @unknown.take() else fail Mistake { line, problem: :target_without_unknown }
+  if @schedule is some(so_far)
+      and time <= ride.to_instant(so_far.stages[so_far.stages.size - 1].from) {
+    fail Mistake { line, problem: :target_out_of_order }
+  }
+
+  if @targets.last() is some(previous) and lap <= previous.lap {
+    fail Mistake { line, problem: :lap_out_of_order }
+  }
+
+  @targets.push(Target { line, stage: unknown.stage, lap, time })
+}
+
+// The watts are none for a `?`.
+fn parse_power(words: [Str]) -> (RaceTime, Watts?)? {
+  [time, watts] = words else return none
+  from = try RaceTime.of(try parse_time<Seconds>(time))
+  if watts == "?" { return (from, none) }
+  (from, some(try Watts.of(try watts.to_float())))
+}
+
+type TargetSeconds = Decimal(3)
+
+fn parse_target(words: [Str]) -> (Lap, Instant)? {
+  [lap, time] = words else return none
+  seconds = try parse_time<TargetSeconds>(time)
+  (
+    try Lap.of(try lap.parse_digits(10)),
+    try Instant.of(try ride.Interval.from_decimal(seconds, :half_even)),
+  )
 }
 
 // Reads seconds or M:SS, with no more decimals than a T has.

@@ -21,9 +21,11 @@ fn sample_with(figure: Figure, value: Str) -> Text {
   "{figure.name} {value}\n{sample_without(figure.name)}"
 }
 
-expect parse(sample) == pursuit(950.0, [Stage { from: 12.5, watts: 480.0 }])
-expect parse(sample_with(:air_density_kg_m3, "1.1")).rider.air_density == 1.1
-expect parse(sample_with(:center_of_mass_m, "0.9")).rider.height == 0.9
+expect parse(sample)
+  == Request { plan: pursuit(950.0, [Stage { from: 12.5, watts: 480.0 }]), targets: [] }
+
+expect parse(sample_with(:air_density_kg_m3, "1.1")).plan.rider.air_density == 1.1
+expect parse(sample_with(:center_of_mass_m, "0.9")).plan.rider.height == 0.9
 
 test "comments, blank lines, tabs, CR LF and a byte-order mark are ignored" {
   untidy = sample.replace(" ", " \t").replace("\n", " # note\r\n\r\n  ")
@@ -83,7 +85,7 @@ test "a power line needs a time and a power, both in range" {
 }
 
 test "a time with more than 6 decimals is refused, not rounded" {
-  expect parse("{sample}\npower 20.000001 500").schedule.stages[2].from == 20.000001
+  expect parse("{sample}\npower 20.000001 500").plan.schedule.stages[2].from == 20.000001
   expect parse("{sample}\npower 20.0000001 500") fails Mistake { line: 10, problem: :bad_power }
 }
 
@@ -144,7 +146,8 @@ test "any plan reads back exactly, wherever its figures stand among the power li
   ]
 
   for i, figure in figures { lines.insert(Int(positions[i]) % (lines.size + 1), figure) }
-  expect parse(lines.join("\n")) == Plan { track, distance, rider, schedule }
+  expect parse(lines.join("\n"))
+    == Request { plan: Plan { track, distance, rider, schedule }, targets: [] }
 }
 
 test "a slip in any one line is refused at that line" {
@@ -178,13 +181,13 @@ test "each mistake says what to write" {
   figures = sample_without("power")
   expect message_for("\n# note\nweight 80")
     == "line 3: unknown name 'weight'. The names are distance_m, straight_m, bend_m, mass_kg, "
-      + "drag_area_m2, rolling_resistance, max_force_n, air_density_kg_m3, center_of_mass_m and power"
+      + "drag_area_m2, rolling_resistance, max_force_n, air_density_kg_m3, center_of_mass_m, power and target"
   expect message_for(sample_with(:mass_kg, "5"))
     == "line 1: mass_kg needs one number from 10 to 1000"
   expect message_for(figures) == "there is no schedule. Add a line such as 'power 0 450'"
   expect message_for("power 0")
     == "line 1: expected 'power SECONDS WATTS', with 0 to 1000000 seconds (at most 6 decimals) "
-      + "and 0 to 100000 watts. SECONDS may be M:SS"
+      + "and 0 to 100000 watts. SECONDS may be M:SS, and WATTS may be ?"
   expect message_for("power 1 500") == "line 1: the first power line must be at 0 seconds"
   expect message_for("power 0 500\npower 0 400")
     == "line 2: each power line must be at a later time than the one before"
@@ -234,4 +237,89 @@ test "every line is read and counted, however the one before it ends" (
 
   expect parse(text) == parse(sample)
   expect parse("{text}power 60") fails Mistake { line: 10, problem: :bad_power }
+}
+
+test "each target gets the ? before it, and a power line may share a target's time" {
+  request = parse(
+    "power 0 ?\ntarget 1 20.5\npower 20.5 400\npower 30 ?\npower 40 500\ntarget 16 16666:40\n"
+      + sample_without("power")
+  )
+  expect request.plan.schedule.stages.map(stage => stage.from) == [0, 20.5, 30, 40]
+  expect request.targets == [
+    Target { line: 2, stage: 0, lap: 1, time: 20.5 },
+    Target { line: 6, stage: 2, lap: 16, time: 1_000_000 },
+  ]
+}
+
+test "a target needs a whole lap and a time, both in range" {
+  rest = each(
+    "",
+    "4",
+    "4 66 1",
+    "0 66",
+    "-4 66",
+    "4.5 66",
+    "? 66",
+    "4 ?",
+    "4 -66",
+    "4 66.0001",
+    "4 1:06.0001",
+    "4 1000000.001",
+    "4 1e15",
+    "99999999999999999999 66",
+  )
+  expect parse("{sample}\npower 20 ?\ntarget {rest}") fails Mistake {
+    line: 11,
+    problem: :bad_target,
+  }
+
+  for clock in bad_clocks {
+    expect parse("{sample}\npower 20 ?\ntarget 4 {clock}") fails Mistake {
+      line: 11,
+      problem: :bad_target,
+    }
+  }
+}
+
+test "a ? or a target that's out of place is refused at its line" {
+  own_power = "each target needs a power line of its own before it, with ? for its watts"
+  later_time = "a target must be at a later time than the power line before it"
+  later_lap = "each target must be for a later lap than the one before"
+  (lines, line, message): (Str, Int, Str) = each(
+    ("target 1 30; power 0 ?", 1, own_power),
+    ("power 0 500; target 1 30", 2, own_power),
+    ("power 0 ?; target 1 30; power 30 500; target 2 50", 4, own_power),
+    ("power 1 ?; target 1 30", 1, "the first power line must be at 0 seconds"),
+    ("power 0 ?", 1, "this ? needs a target line after it"),
+    ("power 0 ?; target 1 30; power 30 ?; power 40 500", 3, "this ? needs a target line after it"),
+    (
+      "power 0 ?; power 5 500; power 9 ?; target 1 30",
+      3,
+      "the previous ? needs a target line before this one",
+    ),
+    ("power 0 ?; target 1 0", 2, later_time),
+    ("power 0 ?; power 30 500; target 1 30", 3, later_time),
+    ("power 0 ?; target 1 30; power 30 ?; target 2 30", 4, later_time),
+    (
+      "power 0 ?; target 1 30; power 29.999999 500",
+      3,
+      "a power line can't be at an earlier time than the target before it",
+    ),
+    (
+      "power 0 ?; target 1 30; power 30 500; power 30 400",
+      4,
+      "each power line must be at a later time than the one before",
+    ),
+    ("power 0 ?; target 2 30; power 30 ?; target 2 50", 4, later_lap),
+    ("power 0 ?; target 2 30; power 30 ?; target 1 50", 4, later_lap),
+    ("power 0 ?; target 17 30; power 30 ?; target 18 50", 2, "the race ends with lap 16"),
+  )
+
+  expect message_for("{lines.replace("; ", "\n")}\n{sample_without("power")}")
+    == "line {line}: {message}"
+}
+
+test "a short last lap can have a target" {
+  expect parse("{sample_with(:distance_m, "4000.001")}\npower 20 ?\ntarget 17 5:00").targets[0].lap
+    == 17
 }

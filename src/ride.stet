@@ -20,6 +20,8 @@ pub data Plan { track: Track, distance: Distance, rider: Rider, schedule: Schedu
 pub type Interval = Decimal(9)
 pub type Instant = Interval where 0 <= it <= 1_000_000
 
+pub fn to_instant(time: RaceTime) -> Instant { Instant.units(time.units * 1000) }
+
 pub type StallCause = slowed | never_got_going
 pub data Stall { cause: StallCause, time: Instant, meters: F64, place: Place }
 
@@ -111,7 +113,7 @@ pub fn Progress.ends_lap_by(
   // The last step isn't cut short at the deadline, since the real run's won't be.
   var trial = copy self
   while trial.ride.crossings.size < lap
-      and trial.now.units * 1000 <= deadline.units
+      and to_instant(trial.now) <= deadline
       and not trial.ride.is_over() {
     trial.take_next_step(powers, size, :halved)
   }
