@@ -1,10 +1,10 @@
 import cli
 import io
 import system
-import ./pacing
+import ./pacing { Pacing }
 import ./plan_file
 import ./report
-import ./ride { Plan, Run }
+import ./ride { Instant, Run }
 import ./schedule { StepSize }
 import ./verdict { Tolerance, Verdict }
 
@@ -46,16 +46,21 @@ fn main() -> u8 {
   // Apart from the help, all that's printed is the report on a ride that passed the step check.
   claim never uses Stdout except [Console.print, cli.read, cli.report]
   claim before Console.print(text) {
-    any verdict.assess(plan, _, _) returned found { is_report_on(text, plan, found) }
+    last pacing.find_powers returned paced
+      and last verdict.assess returned found
+      and is_report_on(text, paced, found)
   }
 
   claim (result == 0 or result == 1) == (Console.print called)
 
   // These are the exit codes in README.md.
-  claim (result == 0) == (verdict.assess returned :finished(_))
-  claim (result == 1) == (verdict.assess returned :stalled(_, _))
+  claim (result == 0) == (result != 4 and verdict.assess returned :finished(_))
+  claim (result == 1) == (result != 4 and verdict.assess returned :stalled(_, _))
   claim (result == 2) == not (verdict.assess called)
   claim (result == 3) == (verdict.assess returned :rejected(_))
+  claim (result == 4)
+    == (result != 3
+      and any pacing.find_powers(_, _) returned paced { paced.out_of_reach is not none })
 
   options = cli.read<Options>("pursuit") catch e { return cli.report(e) }
   contents = io.reader_or_stdin(options.plan.path()).read_all() catch e {
@@ -99,11 +104,21 @@ fn complain(code: u8, message: Str) -> u8 {
   io.report(code, "pursuit: {system.unquoted_line(message)}")
 }
 
-spec fn is_report_on(text: Str, plan: Plan, found: Verdict) -> Bool {
-  lap_ends = plan.track.lap_ends(plan.distance)
+// The report gives the powers and then the laps, and those laps meet the powers' targets.
+spec fn is_report_on(text: Str, paced: Pacing, found: Verdict) -> Bool {
+  lap_ends = paced.plan.track.lap_ends(paced.plan.distance)
+  powers = report.powers(paced.found)
   match found {
-    :finished(crossings) => text == report.finish(lap_ends, crossings)
-    :stalled(crossings, stall) => text == report.stall(lap_ends, crossings, stall)
+    :finished(crossings) =>
+      meets_targets(crossings, paced) and text == powers + report.finish(lap_ends, crossings)
+    :stalled(crossings, stall) =>
+      meets_targets(crossings, paced) and text == powers + report.stall(lap_ends, crossings, stall)
     :rejected(_) => false
+  }
+}
+
+spec fn meets_targets(crossings: [Instant], paced: Pacing) -> Bool {
+  paced.out_of_reach is none and every found in paced.found {
+    crossings.get(found.target.lap - 1) is some(crossing) and crossing <= found.target.time
   }
 }

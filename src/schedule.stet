@@ -35,7 +35,11 @@ pub fn Schedule.add(edit self, stage: Stage) -> Bool {
   true
 }
 
-pub fn Schedule.set_watts(edit self, stage: Size, watts: Watts) { @stages[stage].watts = watts }
+pub fn Schedule.set_watts(edit self, stage: Size, watts: Watts) {
+  require stage < @stages.size
+
+  @stages[stage].watts = watts
+}
 
 // Returns the step that begins at `from`, which is cut short if the power changes during it.
 pub fn Schedule.step_from(self, from: RaceTime, size: StepSize) -> Step {
