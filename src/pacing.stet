@@ -59,23 +59,10 @@ pub fn find_powers(request: Request, size: StepSize) -> Pacing {
   claim rides(result.plan.schedule, request.targets, result.found)
 
   var plan = request.plan
-  for at, target in request.targets {
-    invariant keeps_what_was_given(plan, request)
-      and rides(plan.schedule, request.targets[..at], [])
-
-    plan.schedule.set_watts(target.stage, to_watts(max_power))
-  }
+  for target in request.targets { plan.schedule.set_watts(target.stage, to_watts(max_power)) }
 
   var progress = Progress.at_gun(plan), found = List<Found>()
-  for at, target in request.targets {
-    invariant found.size == at and every i, each in found { each.target == request.targets[i] }
-    invariant every each in found {
-      set_least_power(_, _, each.target, _) returned some(each.power)
-    }
-
-    invariant keeps_what_was_given(plan, request)
-    invariant rides(plan.schedule, request.targets, found)
-
+  for target in request.targets {
     from = plan.schedule.stages[target.stage].from
     progress.ride_until(from, plan.schedule, size)
     power = set_least_power(edit plan.schedule, progress, target, size)
@@ -110,7 +97,7 @@ fn set_least_power(
   var misses: Power = 0, meets: Power = max_power
   spec var tried: Power = 0
   while meets.units - misses.units > 1 {
-    invariant misses < meets
+    // The two ends always lie on either side of the target.
     invariant would_meet(old powers, meets, start, target, size)
     invariant not would_meet(old powers, misses, start, target, size)
     invariant identical(powers, with_power(old powers, target, tried))

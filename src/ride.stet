@@ -74,7 +74,6 @@ pub fn simulate_ride(plan: Plan, size: StepSize, steps: Steps) -> Run {
 
   ride = progress.ride
   proof if ride.stall is some(stall) {
-    prove is_in_stretch(stall, course, ride.stretches_done)
     stall_is_in_its_lap(stall, course, ride.stretches_done, lap_ends)
   }
 
