@@ -15,6 +15,7 @@ const figures = """
 
 const steady = figures + "\npower 0 1000\npower 12 490\n"
 const example: [u8] = embed "../examples/4km.plan"
+const targets_example: [u8] = embed "../examples/targets.plan"
 
 fn with_tool(scene: fn()) {
   files: [(Str, [u8])] = [("steady.plan", steady)]
@@ -370,5 +371,13 @@ test "putting the found lines in the plan gives the same ride" with scenarios {
       command,
       input: race("3000", "{first}; power 7.77 612.34; {second}; {ending}"),
     ) == CommandResult { exit_code: asked.exit_code, stdout }
+  })
+}
+
+test "the example with targets gives the powers in README.md" with scenarios {
+  with_tool(() => {
+    expect run_command("-", input: targets_example).stdout.starts_with(
+      "power 12 508.7  # lap 4 by 1:06.000\npower 66 498.0  # lap 16 by 4:10.000\n\nLap "
+    )
   })
 }

@@ -37,3 +37,19 @@ mv out steady.out
 expect_exit 0 long.plan
 cmp out steady.out
 grep -q '^400  *100000 ' out
+
+{ figures 1000; printf 'power 0 1000\npower 12 ?\ntarget 4 0:40\n'; } | expect_exit 4 -
+[ ! -s out ]
+grep -qx 'pursuit: line 10: out of reach: at 3000 W the rider ends lap 4 at 0:44.655' err
+
+# An hour with a target on every lap takes seconds. Riding each trial from the gun would take minutes.
+{
+  figures 56250
+  awk 'BEGIN { for (i = 0; i < 225; i++) printf "power %d ?\ntarget %d %d\n", i ? 8 + 16 * i : 0, i + 1, 24 + 16 * i }'
+} > hour.plan
+(ulimit -t 60; expect_exit 0 hour.plan)
+[ "$(grep -c '^power' out)" = 225 ]
+{ figures 56250; grep '^power' out; } > found.plan
+sed '1,/^$/d' out > hour.out
+expect_exit 0 found.plan
+cmp out hour.out
