@@ -1,8 +1,7 @@
 # Notes
 
 ## Open questions about the spec
-- **Should a target that's out of reach hide a later stall?** At 3000 W a rider can end the target's lap late, and stall further on. The ticket asks for one message, but rule 2 says that a stall is always placed. So the ticket's line is followed by a second one that says where.
-- **Is a target out of reach if 3000 W misses it, but less would meet it?** A short burst at the gun can get a rider under way, only to stall before the next stage, where 0 W would have waited for it. It's called out of reach, as the ticket says of any target that 3000 W misses.
+- **May `--splits` get a ride rejected that passes without it?** The ticket doesn't mention the step check, but rule 1 covers every time that's printed. So splits are held to the tolerance as laps are. A ride is also rejected if only the run with the step halved reaches a split, since nothing then checks that time.
 
 ## Rules that must always hold
 1. I never get times that halving the step moves by more than my tolerance, and a ride that both runs finish within it is never rejected.
@@ -14,6 +13,9 @@
 7. Every power that I'm given meets its target, and unless it's 0, 0.1 W less would miss it.
 8. If I put the found lines in place of my `?` lines and delete the targets, the same options give exactly the same laps, ending and exit code.
 9. The powers that I gave as numbers, and the times at which power changes, are ridden as I wrote them.
+10. The splits of a finished ride cover exactly the race distance, and their printed times add up to the printed finishing time.
+11. A split that ends on a lap's line has that lap's elapsed time.
+12. In a report with splits, the powers and the lap times are those that I get without the option.
 
 ## Other rules
 - Only one of a plan's mistakes is reported. That's the first line with a mistake of form or a bad `power` or `target` line, or else a `?` that no target follows, or else the first figure, in README.md's order, that's missing or has a bad value, or else the first target beyond the last lap.
@@ -22,8 +24,9 @@
 - A line ends with any of Unicode's line breaks: LF, CR LF, a lone CR, VT, FF, U+0085, U+2028 or U+2029.
 - A length or a time with too many decimals is refused, not rounded. Zeros at the end don't count.
 - The maximum starting force limits the drive for the whole ride.
-- Lap times are differences of rounded elapsed times, so identical laps can differ by a millisecond.
+- Lap and split times are differences of rounded elapsed times, so identical ones can differ by a millisecond.
 - "Before rounding" means to the nanosecond, which is how a run times its laps. So a lap that's printed at its target's very time may have missed it.
 - A `?` looks only at its own target. It gets 0 W if that will do, even if the rider then stalls and puts the next target out of reach.
-- A rider who reaches the finish at the very moment of a stall has finished.
-- A rejection names the time that moved most.
+- A rider who reaches the finish at the very moment of a stall has finished, and one who reaches the end of a split then gets its time.
+- A rejection names the time that moved most, whether it's a lap's or a split's. In a tie it names the lap's.
+- A rejection over a split comes before a target that's out of reach, as any rejection does.
