@@ -22,14 +22,18 @@ fn lean_angle(speed: F64, radius: F64, height: F64) -> F64 {
   low
 }
 
-// Takes steps of 1 mm, and works out the lean again every 10 cm.
 fn model_crossings(plan: Plan) -> List<F64> {
+  model_times(plan, (plan.track.straight.units + plan.track.bend.units) * 2)
+}
+
+// Takes steps of 1 mm, and works out the lean again every 10 cm. Returns the time at each multiple
+// of `millimeters`, and at the finish.
+fn model_times(plan: Plan, millimeters: Int) -> List<F64> {
   rider = plan.rider
   straight = F64(plan.track.straight.units) / 1000.0
   bend = F64(plan.track.bend.units) / 1000.0
   radius = bend / 3.141592653589793
   step = 0.001
-  steps_per_lap = (plan.track.straight.units + plan.track.bend.units) * 2
 
   var crossings = List<F64>(), time = 0.0, speed = 0.0, angle = 0.0
   for i in 0..plan.distance.units {
@@ -58,7 +62,7 @@ fn model_crossings(plan: Plan) -> List<F64> {
 
     time += 2.0 * body_step / (speed + next)
     speed = next
-    if (i + 1) % steps_per_lap == 0 { crossings.push(time) }
+    if (i + 1) % millimeters == 0 or i + 1 == plan.distance.units { crossings.push(time) }
   }
 
   crossings
@@ -90,6 +94,16 @@ test "lap crossings match a model that steps energy along the track" {
   run = simulate_ride(plan, 0.01, :halved)
   expect run.crossings.size == 3 and expected.size == 3
   for i, time in run.crossings { expect seconds(time).is_near(expected[i], 0.001) }
+}
+
+test "splits match the model, on the straights and in the bends" {
+  plan = Plan { ..pursuit(950.0, [Stage { from: 11.111, watts: 380.0 }]), distance: 410.5 }
+  length: track.SplitLength = each(1, 25, 133.333)
+
+  expected = model_times(plan, length.units)
+  run = simulate_ride(plan, 0.01, :halved, length)
+  expect run.splits.size == expected.size
+  for i, time in run.splits { expect seconds(time).is_near(expected[i], 0.001) }
 }
 
 // With 30 N the force is the limit almost throughout. With 45 N power takes over in a bend.

@@ -5,7 +5,9 @@ part proofs/progress
 import ./cornering { Speed }
 import ./motion { Motion, Rider, Watts }
 import ./schedule { RaceTime, Schedule, Seconds, Step, StepSize }
-import ./track { Distance, Meters, Place, Radius, Stretch, Track, laps_in, line_at, start_of }
+import ./track {
+  Distance, Meters, Place, Radius, SplitLength, Stretch, Track, laps_in, line_at, start_of,
+}
 
 // Below this speed, in m/s, a rider has stalled. Stopping dead would be no test, since the least
 // power keeps a rider creeping along. It also means that every run ends.
@@ -25,12 +27,17 @@ pub fn to_instant(time: RaceTime) -> Instant { Instant.units(time.units * 1000) 
 pub type StallCause = slowed | never_got_going
 pub data Stall { cause: StallCause, time: Instant, meters: F64, place: Place }
 
-// When each lap was completed. With no stall, the last crossing is the finish.
-pub data Run { crossings: List<Instant>, stall: Stall? }
+// When each lap was completed, and each split. With no stall, the last of either is the finish.
+pub data Run { crossings: List<Instant>, splits: List<Instant> = [], stall: Stall? }
 
 pub type Steps = whole | halved
 
-pub fn simulate_ride(plan: Plan, size: StepSize, steps: Steps) -> Run {
+pub fn simulate_ride(
+  plan: Plan,
+  size: StepSize,
+  steps: Steps,
+  split_length: SplitLength? = none,
+) -> Run {
   spec lap_ends = plan.track.lap_ends(plan.distance)
   spec course = plan.track.course(plan.distance)
 
@@ -65,7 +72,7 @@ pub fn simulate_ride(plan: Plan, size: StepSize, steps: Steps) -> Run {
       and schedule.to_float(step.from) <= ride.time <= schedule.to_float(step.from) + 1e-8
   }
 
-  var progress = Progress.at_gun(plan)
+  var progress = Progress.at_gun(plan, split_length)
   while not progress.ride.is_over() {
     invariant identical(progress.ride.course, course) and identical(progress.ride.rider, plan.rider)
 
@@ -77,7 +84,7 @@ pub fn simulate_ride(plan: Plan, size: StepSize, steps: Steps) -> Run {
     stall_is_in_its_lap(stall, course, ride.stretches_done, lap_ends)
   }
 
-  Run { crossings: ride.crossings, stall: ride.stall }
+  Run { crossings: ride.crossings, splits: ride.splits, stall: ride.stall }
 }
 
 // A run that's paused between two steps. Copies of it can go on with different powers, so trying
@@ -86,11 +93,12 @@ pub type Progress { ride: Ride, now: RaceTime }
   claim @ride.is_on_course()
   claim @ride.is_over() or schedule.to_float(@now) <= @ride.time <= schedule.to_float(@now) + 1e-8
 
-pub fn Progress.at_gun(plan: Plan) -> Progress {
+pub fn Progress.at_gun(plan: Plan, split_length: SplitLength? = none) -> Progress {
   ride = Ride {
     rider: plan.rider,
     radius: plan.track.radius(),
     course: plan.track.course(plan.distance),
+    split_ends: track.split_ends(split_length, plan.distance).map(track.to_float),
   }
 
   Progress { ride, now: 0 }
@@ -135,12 +143,14 @@ type Ride {
   rider: Rider,
   radius: Radius,
   course: List<Stretch>,
+  split_ends: List<F64> = [],
   stretches_done: Size = 0,
   time: F64 = 0.0,
   meters: F64 = 0.0,
   speed: Speed = 0.0,
   is_under_way: Bool = false,
   crossings: List<Instant> = [],
+  splits: List<Instant> = [],
   stall: Stall? = none,
   speed_ridden_to: ProofOnly<F64> = proof_only(0.0),
   top_speed: ProofOnly<F64> = proof_only(0.0),
@@ -236,6 +246,7 @@ fn Ride.advance_to(edit self, end: F64, watts: Watts) {
     prove 0.0 <= possible.seconds <= whole.seconds <= 11.0
     prove 0.0 <= start_of(@course, @stretches_done) <= stretch.end <= 1e5
 
+    @time_splits(possible, stretch.end)
     if possible.until_distance(stretch.end - @meters) is some(part) {
       proof time_moves_on(@time, end, part.seconds)
       proof motion.cut_step_is_paid_for(@rider, whole, possible, part, watts)
@@ -252,7 +263,7 @@ fn Ride.advance_to(edit self, end: F64, watts: Watts) {
 
       @follow(possible)
       cause: StallCause = if @is_under_way { :slowed } else { :never_got_going }
-      @stall = Stall { cause, time: @instant(), meters: @meters, place: stretch.place }
+      @stall = Stall { cause, time: instant_at(@time), meters: @meters, place: stretch.place }
     } else {
       proof stays_in_stretch(@meters, stretch.end, whole)
       proof time_moves_on(@time, end, whole.seconds)
@@ -277,6 +288,15 @@ fn Ride.seconds_until_stall(self, next: Motion) -> F64? {
   if is_too_late { time_left } else { none }
 }
 
+// Times each split that this motion reaches before it leaves the stretch. Unlike a bend's end, a
+// split doesn't cut the step, since that would move the lap times.
+fn Ride.time_splits(edit self, next: Motion, stretch_end: F64) {
+  while @split_ends.get(@splits.size) is some(end) and end <= stretch_end {
+    part = next.until_distance(end - @meters) else return
+    @splits.push(instant_at(@time + part.seconds))
+  }
+}
+
 fn Ride.follow(edit self, next: Motion) {
   claim @is_under_way == (old @is_under_way or next.end_speed >= 1.0)
 
@@ -297,11 +317,11 @@ fn Ride.cross_line(edit self) {
     and @crossings[..old @crossings.size] == old @crossings
   claim (@time * 1e9).round().to_int() == some(@crossings[old @crossings.size].units)
 
-  @crossings.push(@instant())
+  @crossings.push(instant_at(@time))
 }
 
-fn Ride.instant(self) -> Instant {
-  Instant.units((@time * 1e9).round().to_int() else panic("a ride ends within two days"))
+fn instant_at(time: F64) -> Instant {
+  Instant.units((time * 1e9).round().to_int() else panic("a ride ends within two days"))
 }
 
 spec fn is_in_stretch(stall: Stall, course: [Stretch], i: Int) -> Bool {

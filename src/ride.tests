@@ -219,3 +219,57 @@ test "a lap that ends just as a step does is in time" {
   plan = Plan { ..pursuit(100_000.0, [], Rider { ..frictionless, max_force: 80.0 }), distance: 200 }
   expect Progress.at_gun(plan).ends_lap_by(1, 20, plan.schedule, each(0.01, 0.02, 0.1, 0.2, 0.5))
 }
+
+test "splits between steps are exact under a steady force, however many fall in one step" {
+  plan = pursuit(100_000.0, [], Rider { ..frictionless, max_force: 80.0 })
+  (length, count): (SplitLength, Int) = each((1, 4000), (62.5, 64), (333.333, 13), (100_000, 1))
+  run = simulate_ride(plan, each(0.01, 0.7, 10), each(Steps.all), length)
+  expect run.splits.size == count
+  for i, time in run.splits {
+    meters = min(F64((i + 1) * length.units) / 1000.0, 4000.0)
+    expect seconds(time).is_near((2.0 * meters).sqrt(), 1e-8)
+  }
+}
+
+test "when a stall and a split fall in one step, the split is timed only if it comes first" {
+  expect simulate_ride(coasting_plan(), 0.7, :whole, 99.499).splits.size == 1
+  expect simulate_ride(coasting_plan(), 0.7, :whole, 99.501).splits.is_empty()
+}
+
+test "a split that ends at the very moment of a stall is timed" {
+  plan = pursuit(500.0, [], Rider { ..frictionless, max_force: 5.0 })
+  expect simulate_ride(plan, 0.5, :whole, 3.125).splits == [10]
+  expect simulate_ride(plan, 0.5, :whole, 3.126).splits.is_empty()
+}
+
+type ShortSplit = SplitLength where it <= 400
+type Fraction = Int where 1 <= it <= 8
+
+// Most of the splits are a simple fraction of a lap, so that they meet its line or a bend's end.
+test "splits change nothing else, match the laps on their lines, and stop where the ride does" (
+  straight: Fraction,
+  distance: ShortDistance,
+  rider: Rider?,
+  watts: (Watts, Watts),
+  size: CoarseStep,
+  steps: Steps,
+  share: (Fraction, Fraction),
+  other: ShortSplit?,
+) {
+  oval = Track { straight: Meters.units((straight - 1) * 8400), bend: 42 }
+  length: SplitLength = other else Meters.units(oval.lap_length().units * share.0 / share.1)
+  later = [Stage { from: 3.7, watts: watts.1 }]
+  plan = Plan { ..pursuit(watts.0, later, rider else pursuiter), track: oval, distance }
+
+  run = simulate_ride(plan, size, steps, length)
+  expect Run { ..run, splits: [] } == simulate_ride(plan, size, steps)
+  expect run.splits.is_sorted()
+
+  ends = track.split_ends(length, distance)
+  reached = run.stall?.meters else F64.infinity()
+  expect run.splits.size >= ends.count(end => track.to_float(end) < reached - 1e-9)
+  expect run.splits.size <= ends.count(end => track.to_float(end) <= reached + 1e-9)
+  for lap, line in oval.lap_ends(distance) {
+    if ends.find(line) is some(split) { expect run.splits.get(split) == run.crossings.get(lap) }
+  }
+}

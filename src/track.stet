@@ -8,6 +8,7 @@ import math { pi }
 pub type Meters = Decimal(3)
 pub type Distance = Meters where 0.001 <= it <= 100_000
 pub type StraightLength = Meters where 0 <= it <= 100_000
+pub type SplitLength = Meters where 1 <= it <= 100_000
 
 // The shortest bend keeps a leaning body well clear of the bend's center.
 pub type BendLength = Meters where 20 <= it <= 100_000
@@ -41,10 +42,20 @@ pub fn Track.lap_ends(self, distance: Distance) -> List<Meters> {
 
   claim distance.units <= result.size * 2 * (@straight.units + @bend.units)
 
-  lap = @lap_length().units
+  ends_every(@lap_length(), distance)
+}
+
+// Returns how far from the start each split ends. With no length, there are no splits.
+pub fn split_ends(length: SplitLength?, distance: Distance) -> List<Meters> {
+  if length is some(each_split) { ends_every(each_split, distance) } else { [] }
+}
+
+fn ends_every(length: Meters, distance: Distance) -> List<Meters> {
+  require length > 0
+
   List.filled_by(
-    distance.units.ceil_div(lap),
-    i => Meters.units(min((i + 1) * lap, distance.units)),
+    distance.units.ceil_div(length.units),
+    i => Meters.units(min((i + 1) * length.units, distance.units)),
   )
 }
 

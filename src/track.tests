@@ -7,6 +7,11 @@ fn layout(track: Track, distance: Distance) -> List<(Place, F64, Bool)> {
 expect oval.lap_ends(750) == [250, 500, 750]
 expect oval.lap_ends(500.001) == [250, 500, 500.001]
 expect oval.lap_ends(10) == [10]
+expect split_ends(62.5, 200) == [62.5, 125, 187.5, 200]
+expect split_ends(1000, 2000) == [1000, 2000]
+expect split_ends(1000, 2000.001) == [1000, 2000, 2000.001]
+expect split_ends(100_000, 0.001) == [0.001]
+expect split_ends(none, 4000) == []
 expect oval.radius().is_near(23.873241, 1e-6)
 
 test "a race starts in the middle of the home straight, and can end in a bend" {
