@@ -7,25 +7,25 @@ import ./track { Meters }
 import ./verdict { Disagreement, Shift, Tolerance }
 
 // Both are in milliseconds.
-pub data Split { lap_time: Int, elapsed: Int }
+pub data Timing { duration: Int, elapsed: Int }
 
 // Rounds each crossing, and then subtracts, so that the lap times add up to the elapsed times.
-pub fn splits(crossings: [Instant]) -> List<Split> {
+pub fn timings(crossings: [Instant]) -> List<Timing> {
   claim result.size == crossings.size
   claim every i in 0..result.size {
     -500_000 <= result[i].elapsed * 1_000_000 - crossings[i].units <= 500_000
   }
 
   claim every i in 0..result.size {
-    result[..i + 1].sum(split => split.lap_time) == result[i].elapsed
+    result[..i + 1].sum(timing => timing.duration) == result[i].elapsed
   }
 
-  var done = List<Split>(), previous = 0
+  var done = List<Timing>(), previous = 0
   for at, crossing in crossings {
-    invariant done.size == at and done.sum(split => split.lap_time) == previous
+    invariant done.size == at and done.sum(timing => timing.duration) == previous
 
     elapsed = milliseconds(crossing)
-    done.push(Split { lap_time: elapsed - previous, elapsed })
+    done.push(Timing { duration: elapsed - previous, elapsed })
     previous = elapsed
   }
 
@@ -91,12 +91,12 @@ pub fn out_of_reach(target: Target, run: Run) -> List<Text> {
 }
 
 fn time_name(shift: Shift, run: Run) -> Text {
-  is_stall = shift.lap > run.crossings.size
+  is_stall = shift.number > run.crossings.size
   match shift.measure {
-    :lap_time if is_stall => "the time from the start of lap {shift.lap} to the stall"
+    :duration if is_stall => "the time from the start of lap {shift.number} to the stall"
     :elapsed_time if is_stall => "the time of the stall"
-    :lap_time => "the time for lap {shift.lap}"
-    :elapsed_time => "the elapsed time at lap {shift.lap}"
+    :duration => "the time for lap {shift.number}"
+    :elapsed_time => "the elapsed time at lap {shift.number}"
   }
 }
 
@@ -112,8 +112,8 @@ fn stall_location(lap: Int, found: Stall, decimals: Int) -> Text {
 
 fn lap_table(lap_ends: [Meters], crossings: [Instant]) -> Text {
   var rows: List<List<Text>> = [["Lap", "Distance (m)", "Lap time (s)", "Elapsed"]]
-  for i, split in splits(crossings) {
-    rows.push(["{i + 1}", meters(lap_ends[i]), seconds(split.lap_time), clock(split.elapsed)])
+  for i, timing in timings(crossings) {
+    rows.push(["{i + 1}", meters(lap_ends[i]), seconds(timing.duration), clock(timing.elapsed)])
   }
 
   unicode.format_table(rows, [:right, :right, :right, :right])

@@ -34,23 +34,23 @@ test "a rejection says what moved" {
     stall: none,
   }
 
-  expect rejection(:times(Shift { lap: 3, measure: :lap_time, size: 0.0025 }, finished), 0.001)
+  expect rejection(:times(Shift { number: 3, measure: :duration, size: 0.0025 }, finished), 0.001)
     == "rejected as numerically unreliable: halving the step moved the time for lap 3 by 0.0025 s, "
       + "and the tolerance is 0.001 s. Try a smaller --step"
-  expect rejection(:times(Shift { lap: 16, measure: :elapsed_time, size: 2 }, finished), 0)
+  expect rejection(:times(Shift { number: 16, measure: :elapsed_time, size: 2 }, finished), 0)
     == "rejected as numerically unreliable: halving the step moved the elapsed time at lap 16 by "
       + "2 s, and the tolerance is 0 s. Try a smaller --step"
 }
 
 test "a rejection over the times of a stalled ride tells its laps from its stall" {
   (lap, measure, name): (Int, verdict.Measure, Str) = each(
-    (1, :lap_time, "the time for lap 1"),
-    (2, :lap_time, "the time from the start of lap 2 to the stall"),
+    (1, :duration, "the time for lap 1"),
+    (2, :duration, "the time from the start of lap 2 to the stall"),
     (2, :elapsed_time, "the time of the stall"),
   )
 
   stalled = Run { crossings: [30], stall: in_a_bend }
-  expect rejection(:times(Shift { lap, measure, size: 2 }, stalled), 1)
+  expect rejection(:times(Shift { number: lap, measure, size: 2 }, stalled), 1)
     == "rejected as numerically unreliable: halving the step moved {name} by 2 s, and the "
       + "tolerance is 1 s. With the step halved, the rider stalled in the first bend of lap 2, "
       + "301.3 m from the start, at 1:15.000. Try a smaller --step"

@@ -13,8 +13,8 @@ pub type Verdict =
 pub type Disagreement = endings(whole: Run, halved: Run) | times(Shift, halved: Run)
 
 // How far halving the step moved one time. Laps are numbered from 1.
-pub data Shift { lap: Int, measure: Measure, size: Interval }
-pub type Measure = lap_time | elapsed_time
+pub data Shift { number: Int, measure: Measure, size: Interval }
+pub type Measure = duration | elapsed_time
 
 pub fn assess(plan: Plan, step: StepSize, tolerance: Tolerance) -> Verdict {
   claim is_fair(
@@ -80,8 +80,8 @@ fn largest_shift(first: [Instant], second: [Instant]) -> Shift? {
   claim every i in 0..first.size { moved_at_most(first, second, i, size_of(result)) }
   claim size_of(result) >= 0
   claim if result is some(shift) {
-    1 <= shift.lap <= first.size
-      and not moved_at_most(first, second, shift.lap - 1, shift.size.units - 1)
+    1 <= shift.number <= first.size
+      and not moved_at_most(first, second, shift.number - 1, shift.size.units - 1)
       and is_true_of(shift, first, second)
   }
 
@@ -89,11 +89,11 @@ fn largest_shift(first: [Instant], second: [Instant]) -> Shift? {
   for i in 0..first.size {
     at_end: Interval = first[i] - second[i]
     at_start: Interval = if i == 0 { 0 } else { first[i - 1] - second[i - 1] }
-    in_lap = (at_end - at_start).abs()
-    shift = if in_lap >= at_end.abs() {
-      Shift { lap: i + 1, measure: :lap_time, size: in_lap }
+    within = (at_end - at_start).abs()
+    shift = if within >= at_end.abs() {
+      Shift { number: i + 1, measure: :duration, size: within }
     } else {
-      Shift { lap: i + 1, measure: :elapsed_time, size: at_end.abs() }
+      Shift { number: i + 1, measure: :elapsed_time, size: at_end.abs() }
     }
 
     if shift.size > (largest?.size else 0) { largest = shift }
@@ -135,9 +135,9 @@ spec fn runs_agree(first: Run, second: Run, tolerance: Tolerance) -> Bool {
 }
 
 spec fn is_true_of(shift: Shift, first: [Instant], second: [Instant]) -> Bool {
-  i = shift.lap - 1
+  i = shift.number - 1
   moved = match shift.measure {
-    :lap_time => lap_time(first, i) - lap_time(second, i)
+    :duration => duration(first, i) - duration(second, i)
     :elapsed_time => elapsed(first, i) - elapsed(second, i)
   }
 
@@ -149,11 +149,11 @@ spec fn times_of(run: Run) -> [Instant] {
 }
 
 spec fn moved_at_most(first: [Instant], second: [Instant], i: Int, nanoseconds: Int) -> Bool {
-  -nanoseconds <= lap_time(first, i) - lap_time(second, i) <= nanoseconds
+  -nanoseconds <= duration(first, i) - duration(second, i) <= nanoseconds
     and -nanoseconds <= elapsed(first, i) - elapsed(second, i) <= nanoseconds
 }
 
-spec fn lap_time(times: [Instant], i: Int) -> Int { elapsed(times, i) - elapsed(times, i - 1) }
+spec fn duration(times: [Instant], i: Int) -> Int { elapsed(times, i) - elapsed(times, i - 1) }
 
 spec fn elapsed(times: [Instant], i: Int) -> Int {
   if 0 <= i < times.size { times[i].units } else { 0 }

@@ -12,20 +12,20 @@ test "a difference of exactly the tolerance passes, and a nanosecond more doesn'
   expect judge(finish([20, 35]), finish([20, 35.001]), 0.001) == :finished([20, 35.001])
   halved = finish([20, 35.001000001])
   expect judge(finish([20, 35]), halved, 0.001)
-    == :rejected(:times(Shift { lap: 2, measure: :lap_time, size: 0.001000001 }, halved))
+    == :rejected(:times(Shift { number: 2, measure: :duration, size: 0.001000001 }, halved))
   expect judge(finish([20]), finish([20]), 0) == :finished([20])
 }
 
 test "a lap time can move too far although neither of its crossings does" {
   halved = finish([19.9992, 35.0008])
   expect judge(finish([20, 35]), halved, 0.001)
-    == :rejected(:times(Shift { lap: 2, measure: :lap_time, size: 0.0016 }, halved))
+    == :rejected(:times(Shift { number: 2, measure: :duration, size: 0.0016 }, halved))
 }
 
 test "small differences can't add up in the finishing time" {
   halved = finish([20.0008, 35.0016])
   expect judge(finish([20, 35]), halved, 0.001)
-    == :rejected(:times(Shift { lap: 2, measure: :elapsed_time, size: 0.0016 }, halved))
+    == :rejected(:times(Shift { number: 2, measure: :elapsed_time, size: 0.0016 }, halved))
 }
 
 test "runs that end differently are rejected, whatever the tolerance" {
@@ -62,5 +62,5 @@ test "a failed start is rejected if the runs put it in different places" {
 test "of times that moved equally far, a rejection names the first" {
   halved = finish([21, 36])
   expect judge(finish([20, 35]), halved, 0.001)
-    == :rejected(:times(Shift { lap: 1, measure: :lap_time, size: 1 }, halved))
+    == :rejected(:times(Shift { number: 1, measure: :duration, size: 1 }, halved))
 }
