@@ -37,7 +37,7 @@ fn main() -> u8 {
 
   // The one ride that's assessed is the plan with those powers, at the coach's step and tolerance.
   claim verdict.assess.calls.size <= 1
-  claim before verdict.assess(plan, step, tolerance) {
+  claim before verdict.assess(plan, step, tolerance, _) {
     (last pacing.find_powers returned paced and identical(plan, paced.plan))
       and last cli.read<Options> returned options
       and (step, tolerance) == (options.step, options.tolerance)
@@ -54,8 +54,8 @@ fn main() -> u8 {
   claim (result == 0 or result == 1) == (Console.print called)
 
   // These are the exit codes in README.md.
-  claim (result == 0) == (result != 4 and verdict.assess returned :finished(_))
-  claim (result == 1) == (result != 4 and verdict.assess returned :stalled(_, _))
+  claim (result == 0) == (result != 4 and verdict.assess returned :finished(_, _))
+  claim (result == 1) == (result != 4 and verdict.assess returned :stalled(_, _, _))
   claim (result == 2) == not (verdict.assess called)
   claim (result == 3) == (verdict.assess returned :rejected(_))
   claim (result == 4)
@@ -74,8 +74,8 @@ fn main() -> u8 {
 
   paced = pacing.find_powers(request, options.step)
   run = match verdict.assess(paced.plan, options.step, options.tolerance) {
-    :finished(crossings) => Run { crossings, stall: none }
-    :stalled(crossings, stall) => Run { crossings, stall }
+    :finished(crossings, splits) => Run { crossings, splits, stall: none }
+    :stalled(crossings, splits, stall) => Run { crossings, splits, stall }
     :rejected(why) => return complain(exit_unreliable, report.rejection(why, options.tolerance))
   }
 
@@ -109,9 +109,9 @@ spec fn is_report_on(text: Str, paced: Pacing, found: Verdict) -> Bool {
   lap_ends = paced.plan.track.lap_ends(paced.plan.distance)
   powers = report.powers(paced.found)
   match found {
-    :finished(crossings) =>
+    :finished(crossings, _) =>
       meets_targets(crossings, paced) and text == powers + report.finish(lap_ends, crossings)
-    :stalled(crossings, stall) =>
+    :stalled(crossings, _, stall) =>
       meets_targets(crossings, paced) and text == powers + report.stall(lap_ends, crossings, stall)
     :rejected(_) => false
   }

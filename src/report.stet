@@ -57,16 +57,18 @@ pub fn rejection(disagreement: Disagreement, tolerance: Tolerance) -> Text {
     :times(shift, halved) => {
       size = shift.size.text().without_trailing_zeros()
       limit = tolerance.text().without_trailing_zeros()
-      moved = "halving the step moved {time_name(shift, halved)} by {size} s, and the tolerance is {limit} s"
-      if halved.stall is none {
-        moved
-      } else {
-        "{moved}. With the step halved, the rider {ending(halved, decimals: 1)}"
-      }
+      "halving the step moved {time_name(shift, halved)} by {size} s, and the tolerance is {limit} s{stall_note(halved)}"
     }
+    :unmatched_split(number, halved) =>
+      "only the run with the step halved reached split {number}{stall_note(halved)}"
   }
 
   "rejected as numerically unreliable: {reason}. Try a smaller --step"
+}
+
+fn stall_note(halved: Run) -> Text {
+  if halved.stall is none { return "" }
+  ". With the step halved, the rider {ending(halved, decimals: 1)}"
 }
 
 // The lines to put in place of the plan's `?` lines, and then a blank one, if there are any.
@@ -91,12 +93,12 @@ pub fn out_of_reach(target: Target, run: Run) -> List<Text> {
 }
 
 fn time_name(shift: Shift, run: Run) -> Text {
-  is_stall = shift.number > run.crossings.size
+  is_stall = shift.section is :lap and shift.number > run.crossings.size
   match shift.measure {
     :duration if is_stall => "the time from the start of lap {shift.number} to the stall"
     :elapsed_time if is_stall => "the time of the stall"
-    :duration => "the time for lap {shift.number}"
-    :elapsed_time => "the elapsed time at lap {shift.number}"
+    :duration => "the time for {shift.section.name} {shift.number}"
+    :elapsed_time => "the elapsed time at {shift.section.name} {shift.number}"
   }
 }
 

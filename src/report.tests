@@ -34,10 +34,16 @@ test "a rejection says what moved" {
     stall: none,
   }
 
-  expect rejection(:times(Shift { number: 3, measure: :duration, size: 0.0025 }, finished), 0.001)
+  expect rejection(
+    :times(Shift { section: :lap, number: 3, measure: :duration, size: 0.0025 }, finished),
+    0.001,
+  )
     == "rejected as numerically unreliable: halving the step moved the time for lap 3 by 0.0025 s, "
       + "and the tolerance is 0.001 s. Try a smaller --step"
-  expect rejection(:times(Shift { number: 16, measure: :elapsed_time, size: 2 }, finished), 0)
+  expect rejection(
+    :times(Shift { section: :lap, number: 16, measure: :elapsed_time, size: 2 }, finished),
+    0,
+  )
     == "rejected as numerically unreliable: halving the step moved the elapsed time at lap 16 by "
       + "2 s, and the tolerance is 0 s. Try a smaller --step"
 }
@@ -50,10 +56,30 @@ test "a rejection over the times of a stalled ride tells its laps from its stall
   )
 
   stalled = Run { crossings: [30], stall: in_a_bend }
-  expect rejection(:times(Shift { number: lap, measure, size: 2 }, stalled), 1)
+  expect rejection(:times(Shift { section: :lap, number: lap, measure, size: 2 }, stalled), 1)
     == "rejected as numerically unreliable: halving the step moved {name} by 2 s, and the "
       + "tolerance is 1 s. With the step halved, the rider stalled in the first bend of lap 2, "
       + "301.3 m from the start, at 1:15.000. Try a smaller --step"
+}
+
+test "a rejection over a split names it, and still places a stall" {
+  stalled = Run { crossings: [30], splits: [10, 20], stall: in_a_bend }
+  shift = Shift { section: :split, number: 2, measure: :duration, size: 2 }
+  (why, reason): (Disagreement, Str) = each(
+    (
+      :times(shift, stalled),
+      "halving the step moved the time for split 2 by 2 s, and the tolerance is 1 s",
+    ),
+    (
+      :times(Shift { ..shift, measure: :elapsed_time }, stalled),
+      "halving the step moved the elapsed time at split 2 by 2 s, and the tolerance is 1 s",
+    ),
+    (:unmatched_split(2, stalled), "only the run with the step halved reached split 2"),
+  )
+
+  expect rejection(why, 1)
+    == "rejected as numerically unreliable: {reason}. With the step halved, the rider stalled in "
+      + "the first bend of lap 2, 301.3 m from the start, at 1:15.000. Try a smaller --step"
 }
 
 test "a rejection says where a doubtful stall was, and gives no finishing time" {
@@ -133,8 +159,8 @@ test "the printed lap times add up to each printed elapsed time, and to the fini
 fn told(whole: Run, halved: Run, tolerance: Tolerance) -> Text {
   lap_ends = List.filled_by(halved.crossings.size + 1, i => Meters.units((i + 1) * 250_000))
   match judge(whole, halved, tolerance) {
-    :finished(crossings) => finish(lap_ends[..crossings.size], crossings)
-    :stalled(crossings, found) => stall(lap_ends, crossings, found)
+    :finished(crossings, _) => finish(lap_ends[..crossings.size], crossings)
+    :stalled(crossings, _, found) => stall(lap_ends, crossings, found)
     :rejected(why) => rejection(why, tolerance)
   }
 }

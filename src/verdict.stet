@@ -2,29 +2,43 @@
 
 import ./ride { Instant, Interval, Plan, Run, Stall, simulate_ride }
 import ./schedule { StepSize }
+import ./track { SplitLength }
 
 pub type Tolerance = Interval where it >= 0
 
 pub type Verdict =
-  | finished(crossings: List<Instant>)
-  | stalled(crossings: List<Instant>, stall: Stall)
+  | finished(crossings: List<Instant>, splits: List<Instant>)
+  | stalled(crossings: List<Instant>, splits: List<Instant>, stall: Stall)
   | rejected(Disagreement)
 
-pub type Disagreement = endings(whole: Run, halved: Run) | times(Shift, halved: Run)
+pub type Disagreement =
+  | endings(whole: Run, halved: Run)
+  | times(Shift, halved: Run)
+  | unmatched_split(number: Int, halved: Run)
 
-// How far halving the step moved one time. Laps are numbered from 1.
-pub data Shift { number: Int, measure: Measure, size: Interval }
+// How far halving the step moved one time. Laps and splits are numbered from 1.
+pub data Shift { section: Section, number: Int, measure: Measure, size: Interval }
+pub type Section = lap | split
 pub type Measure = duration | elapsed_time
 
-pub fn assess(plan: Plan, step: StepSize, tolerance: Tolerance) -> Verdict {
+pub fn assess(
+  plan: Plan,
+  step: StepSize,
+  tolerance: Tolerance,
+  split_length: SplitLength? = none,
+) -> Verdict {
   claim is_fair(
     result,
-    simulate_ride(plan, step, :whole),
-    simulate_ride(plan, step, :halved),
+    simulate_ride(plan, step, :whole, split_length),
+    simulate_ride(plan, step, :halved, split_length),
     tolerance,
   )
 
-  judge(simulate_ride(plan, step, :whole), simulate_ride(plan, step, :halved), tolerance)
+  judge(
+    simulate_ride(plan, step, :whole, split_length),
+    simulate_ride(plan, step, :halved, split_length),
+    tolerance,
+  )
 }
 
 // Gives the halved run's times, which are the more accurate, if the two runs agree.
@@ -33,16 +47,17 @@ pub fn judge(whole: Run, halved: Run, tolerance: Tolerance) -> Verdict {
 
   // A rider who stalls in either run never gets a finishing time, and one who doesn't is never
   // said to have stalled.
-  claim if result is :finished(_) { whole.stall is none and halved.stall is none }
-  claim if result is :stalled(_, _) { whole.stall is not none }
+  claim if result is :finished(_, _) { whole.stall is none and halved.stall is none }
+  claim if result is :stalled(_, _, _) { whole.stall is not none }
 
   // A rejection names the time that moved most, and says truly how far.
   claim if result is :rejected(:times(shift, run)) {
-    first = times_of(whole)
-    second = times_of(halved)
     identical(run, halved)
-      and is_true_of(shift, first, second)
-      and every i in 0..first.size { moved_at_most(first, second, i, shift.size.units) }
+      and no_time_moved_over(whole, halved, shift.size.units)
+      and match shift.section {
+        :lap => is_true_of(shift, times_of(whole), times_of(halved))
+        :split => is_true_of(shift, whole.splits, halved.splits)
+      }
   }
 
   if whole.crossings.size != halved.crossings.size
@@ -50,16 +65,23 @@ pub fn judge(whole: Run, halved: Run, tolerance: Tolerance) -> Verdict {
     return :rejected(:endings(whole, halved))
   }
 
-  if largest_shift(lap_stops(whole), lap_stops(halved)) is some(shift) and shift.size > tolerance {
-    return :rejected(:times(shift, halved))
+  // The runs can stall on either side of a split. Only the halved run's splits are printed, and
+  // each of those needs a time in the whole run to be checked against.
+  if whole.splits.size < halved.splits.size {
+    return :rejected(:unmatched_split(whole.splits.size + 1, halved))
   }
 
-  stall = halved.stall else return :finished(halved.crossings)
+  in_laps = largest_shift(:lap, lap_stops(whole), lap_stops(halved))
+  in_splits = largest_shift(:split, whole.splits, halved.splits)
+  largest = if (in_splits?.size else 0) > (in_laps?.size else 0) { in_splits } else { in_laps }
+  if largest is some(shift) and shift.size > tolerance { return :rejected(:times(shift, halved)) }
+
+  stall = halved.stall else return :finished(halved.crossings, halved.splits)
   if whole.stall is some(other) and failed_start_moved(other, stall) {
     return :rejected(:endings(whole, halved))
   }
 
-  :stalled(halved.crossings, stall)
+  :stalled(halved.crossings, halved.splits, stall)
 }
 
 // A start always fails at the same time, so only its place shows whether the runs agree.
@@ -74,26 +96,27 @@ fn lap_stops(run: Run) -> List<Instant> {
   stops
 }
 
-// Returns none if no time moved at all.
-fn largest_shift(first: [Instant], second: [Instant]) -> Shift? {
-  require first.size == second.size
-  claim every i in 0..first.size { moved_at_most(first, second, i, size_of(result)) }
+// Returns none if none of the second run's times moved at all.
+fn largest_shift(section: Section, first: [Instant], second: [Instant]) -> Shift? {
+  require first.size >= second.size
+  claim every i in 0..second.size { moved_at_most(first, second, i, size_of(result)) }
   claim size_of(result) >= 0
   claim if result is some(shift) {
-    1 <= shift.number <= first.size
+    shift.section == section
+      and 1 <= shift.number <= second.size
       and not moved_at_most(first, second, shift.number - 1, shift.size.units - 1)
       and is_true_of(shift, first, second)
   }
 
   var largest: Shift? = none
-  for i in 0..first.size {
+  for i in 0..second.size {
     at_end: Interval = first[i] - second[i]
     at_start: Interval = if i == 0 { 0 } else { first[i - 1] - second[i - 1] }
     within = (at_end - at_start).abs()
     shift = if within >= at_end.abs() {
-      Shift { number: i + 1, measure: :duration, size: within }
+      Shift { section, number: i + 1, measure: :duration, size: within }
     } else {
-      Shift { number: i + 1, measure: :elapsed_time, size: at_end.abs() }
+      Shift { section, number: i + 1, measure: :elapsed_time, size: at_end.abs() }
     }
 
     if shift.size > (largest?.size else 0) { largest = shift }
@@ -106,10 +129,12 @@ fn largest_shift(first: [Instant], second: [Instant]) -> Shift? {
 spec fn is_fair(verdict: Verdict, whole: Run, halved: Run, tolerance: Tolerance) -> Bool {
   match verdict {
     :rejected(_) => not runs_agree(whole, halved, tolerance)
-    :finished(crossings) => runs_agree(whole, halved, tolerance)
+    :finished(crossings, splits) => runs_agree(whole, halved, tolerance)
+      and splits == halved.splits
       and crossings == halved.crossings
       and halved.stall is none
-    :stalled(crossings, stall) => runs_agree(whole, halved, tolerance)
+    :stalled(crossings, splits, stall) => runs_agree(whole, halved, tolerance)
+      and splits == halved.splits
       and crossings == halved.crossings
       and halved.stall is some(found)
       and identical(stall, found)
@@ -120,17 +145,26 @@ spec fn size_of(shift: Shift?) -> Int {
   if shift is some(found) { found.size.units } else { 0 }
 }
 
-// Both runs end the same way in the same lap, and no lap time or elapsed time differs by more than
-// the tolerance. A lap with a stall is timed up to the stall, and a failed start is placed to 5 cm.
+// Both runs end the same way in the same lap, the first reaches every split that the second does,
+// and no time differs by more than the tolerance. A failed start is placed to 5 cm.
 spec fn runs_agree(first: Run, second: Run, tolerance: Tolerance) -> Bool {
   first.crossings.size == second.crossings.size
     and (first.stall is none) == (second.stall is none)
+    and first.splits.size >= second.splits.size
     and not (first.stall is some(a)
       and second.stall is some(b)
       and b.cause is :never_got_going
       and (a.meters - b.meters).abs() > 0.05)
-    and every i in 0..times_of(first).size {
-      moved_at_most(times_of(first), times_of(second), i, tolerance.units)
+    and no_time_moved_over(first, second, tolerance.units)
+}
+
+// This covers lap, split and elapsed times. A lap with a stall is timed up to the stall.
+spec fn no_time_moved_over(first: Run, second: Run, nanoseconds: Int) -> Bool {
+  (every i in 0..times_of(first).size {
+    moved_at_most(times_of(first), times_of(second), i, nanoseconds)
+  })
+    and every i in 0..second.splits.size {
+      moved_at_most(first.splits, second.splits, i, nanoseconds)
     }
 }
 
@@ -141,7 +175,7 @@ spec fn is_true_of(shift: Shift, first: [Instant], second: [Instant]) -> Bool {
     :elapsed_time => elapsed(first, i) - elapsed(second, i)
   }
 
-  0 <= i < first.size and shift.size.units == max(moved, -moved)
+  0 <= i < min(first.size, second.size) and shift.size.units == max(moved, -moved)
 }
 
 spec fn times_of(run: Run) -> [Instant] {
