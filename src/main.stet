@@ -6,6 +6,7 @@ import ./plan_file
 import ./report
 import ./ride { Instant, Run }
 import ./schedule { StepSize }
+import ./track { SplitLength }
 import ./verdict { Tolerance, Verdict }
 
 const exit_finished: u8 = 0
@@ -20,10 +21,14 @@ data Options {
   plan: cli.FileOrDash,          // the track, the rider and the schedule, or - for standard input
   step: StepSize = 0.01,         // the time step, as a plain decimal
   tolerance: Tolerance = 0.001,  // how far a time may move when the step is halved
+  splits: SplitLength?,          // also time the ride at each multiple of this distance
 }
 
 Options is cli.Cli {
-  plan as "PLAN", step as "--step SECONDS", tolerance as "--tolerance SECONDS"
+  plan as "PLAN",
+  step as "--step SECONDS",
+  tolerance as "--tolerance SECONDS",
+  splits as "--splits METERS"
 }
 
 fn main() -> u8 {
@@ -35,12 +40,12 @@ fn main() -> u8 {
       and step == options.step
   }
 
-  // The one ride that's assessed is the plan with those powers, at the coach's step and tolerance.
+  // The one ride that's assessed is the plan with those powers, with the coach's options.
   claim verdict.assess.calls.size <= 1
-  claim before verdict.assess(plan, step, tolerance, _) {
+  claim before verdict.assess(plan, step, tolerance, splits) {
     (last pacing.find_powers returned paced and identical(plan, paced.plan))
       and last cli.read<Options> returned options
-      and (step, tolerance) == (options.step, options.tolerance)
+      and (step, tolerance, splits) == (options.step, options.tolerance, options.splits)
   }
 
   // Apart from the help, all that's printed is the report on a ride that passed the step check.
@@ -48,7 +53,8 @@ fn main() -> u8 {
   claim before Console.print(text) {
     last pacing.find_powers returned paced
       and last verdict.assess returned found
-      and is_report_on(text, paced, found)
+      and last cli.read<Options> returned options
+      and is_report_on(text, paced, options.splits, found)
   }
 
   claim (result == 0 or result == 1) == (Console.print called)
@@ -73,7 +79,7 @@ fn main() -> u8 {
   }
 
   paced = pacing.find_powers(request, options.step)
-  run = match verdict.assess(paced.plan, options.step, options.tolerance) {
+  run = match verdict.assess(paced.plan, options.step, options.tolerance, options.splits) {
     :finished(crossings, splits) => Run { crossings, splits, stall: none }
     :stalled(crossings, splits, stall) => Run { crossings, splits, stall }
     :rejected(why) => return complain(exit_unreliable, report.rejection(why, options.tolerance))
@@ -91,11 +97,12 @@ fn main() -> u8 {
 
   powers = report.powers(paced.found)
   lap_ends = paced.plan.track.lap_ends(paced.plan.distance)
+  split_ends = track.split_ends(options.splits, paced.plan.distance)
   if run.stall is some(stall) {
-    Console.print(powers + report.stall(lap_ends, run.crossings, stall))
+    Console.print(powers + report.stall(lap_ends, run.crossings, stall, split_ends, run.splits))
     exit_stalled
   } else {
-    Console.print(powers + report.finish(lap_ends, run.crossings))
+    Console.print(powers + report.finish(lap_ends, run.crossings, split_ends, run.splits))
     exit_finished
   }
 }
@@ -104,15 +111,16 @@ fn complain(code: u8, message: Str) -> u8 {
   io.report(code, "pursuit: {system.unquoted_line(message)}")
 }
 
-// The report gives the powers and then the laps, and those laps meet the powers' targets.
-spec fn is_report_on(text: Str, paced: Pacing, found: Verdict) -> Bool {
+// The report gives the powers, the laps and the splits, and those laps meet the powers' targets.
+spec fn is_report_on(text: Str, paced: Pacing, length: SplitLength?, found: Verdict) -> Bool {
   lap_ends = paced.plan.track.lap_ends(paced.plan.distance)
+  split_ends = track.split_ends(length, paced.plan.distance)
   powers = report.powers(paced.found)
   match found {
-    :finished(crossings, _) =>
-      meets_targets(crossings, paced) and text == powers + report.finish(lap_ends, crossings)
-    :stalled(crossings, _, stall) =>
-      meets_targets(crossings, paced) and text == powers + report.stall(lap_ends, crossings, stall)
+    :finished(crossings, splits) => meets_targets(crossings, paced)
+      and text == powers + report.finish(lap_ends, crossings, split_ends, splits)
+    :stalled(crossings, splits, stall) => meets_targets(crossings, paced)
+      and text == powers + report.stall(lap_ends, crossings, stall, split_ends, splits)
     :rejected(_) => false
   }
 }

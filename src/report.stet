@@ -9,7 +9,7 @@ import ./verdict { Disagreement, Shift, Tolerance }
 // Both are in milliseconds.
 pub data Timing { duration: Int, elapsed: Int }
 
-// Rounds each crossing, and then subtracts, so that the lap times add up to the elapsed times.
+// Rounds each crossing, and then subtracts, so that the durations add up to the elapsed times.
 pub fn timings(crossings: [Instant]) -> List<Timing> {
   claim result.size == crossings.size
   claim every i in 0..result.size {
@@ -32,22 +32,34 @@ pub fn timings(crossings: [Instant]) -> List<Timing> {
   done
 }
 
-pub fn finish(lap_ends: [Meters], crossings: [Instant]) -> Text {
-  require crossings.size == lap_ends.size, crossings.size > 0
+pub fn finish(
+  lap_ends: [Meters],
+  crossings: [Instant],
+  split_ends: [Meters] = [],
+  splits: [Instant] = [],
+) -> Text {
+  require crossings.size == lap_ends.size, crossings.size > 0, splits.size == split_ends.size
 
   last = crossings.size - 1
   time = clock(milliseconds(crossings[last]))
-  "{lap_table(lap_ends, crossings)}\nFinished {meters(lap_ends[last])} m in {time}"
+  tables = time_table("Lap", lap_ends, crossings) + time_table("Split", split_ends, splits)
+  "{tables}Finished {meters(lap_ends[last])} m in {time}"
 }
 
-pub fn stall(lap_ends: [Meters], crossings: [Instant], found: Stall) -> Text {
-  laps: Text = if crossings.is_empty() { "" } else { "{lap_table(lap_ends, crossings)}\n" }
+pub fn stall(
+  lap_ends: [Meters],
+  crossings: [Instant],
+  found: Stall,
+  split_ends: [Meters] = [],
+  splits: [Instant] = [],
+) -> Text {
+  tables = time_table("Lap", lap_ends, crossings) + time_table("Split", split_ends, splits)
   cause = match found.cause {
     :slowed => "The rider slowed to below {stall_speed} m/s."
     :never_got_going => "The rider didn't reach {stall_speed} m/s within {start_allowance} s."
   }
 
-  "{laps}Stalled {stall_location(crossings.size + 1, found, decimals: 1)}.\n{cause} There is no finishing time."
+  "{tables}Stalled {stall_location(crossings.size + 1, found, decimals: 1)}.\n{cause} There is no finishing time."
 }
 
 pub fn rejection(disagreement: Disagreement, tolerance: Tolerance) -> Text {
@@ -112,13 +124,16 @@ fn stall_location(lap: Int, found: Stall, decimals: Int) -> Text {
   "in {found.place.description} of lap {lap}, {found.meters.to_fixed(decimals)} m from the start, at {time}"
 }
 
-fn lap_table(lap_ends: [Meters], crossings: [Instant]) -> Text {
-  var rows: List<List<Text>> = [["Lap", "Distance (m)", "Lap time (s)", "Elapsed"]]
+// The laps or splits that were completed, and then a blank line, if there are any.
+fn time_table(title: Str, ends: [Meters], crossings: [Instant]) -> Text {
+  if crossings.is_empty() { return "" }
+
+  var rows: List<List<Text>> = [[title, "Distance (m)", "{title} time (s)", "Elapsed"]]
   for i, timing in timings(crossings) {
-    rows.push(["{i + 1}", meters(lap_ends[i]), seconds(timing.duration), clock(timing.elapsed)])
+    rows.push(["{i + 1}", meters(ends[i]), seconds(timing.duration), clock(timing.elapsed)])
   }
 
-  unicode.format_table(rows, [:right, :right, :right, :right])
+  unicode.format_table(rows, [:right, :right, :right, :right]) + "\n"
 }
 
 fn milliseconds(time: Instant) -> Int { (time.units + 500_000) / 1_000_000 }
