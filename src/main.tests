@@ -565,3 +565,34 @@ test "a split is from 1 to 100000 m, with at most 3 decimals" with scenarios {
     }
   })
 }
+
+// The laps agree here, but a step is a large part of the first meter.
+test "a split that halving the step moves too far gets the ride rejected" with scenarios {
+  with_tool(() => {
+    plan = race("200", "power 0 400")
+    expect run_command("- --step 0.2", input: plan).exit_code == 0
+    rejected = run_command("- --step 0.2 --splits 1", input: plan)
+    expect rejected.exit_code == 3 and rejected.stdout == ""
+    expect rejected.stderr.contains("halving the step moved the time for split 1 by ")
+    expect run_command("- --step 0.1 --splits 1", input: plan).exit_code == 0
+  })
+}
+
+test "splits add their table to a report, and change nothing else in it" with scenarios {
+  with_tool(() => {
+    command = each("-", "- --step 3 --tolerance 10")
+    plan = race("1100", each("power 0 ?; target 2 40", "power 0 ?; target 1 40; power 41 0"))
+    with_splits = run_command("{command} --splits {each("1", "26.35", "333.333")}", input: plan)
+    (start, some(rest)) = with_splits.stdout.cut_text("Split  ") else panic("it has splits")
+    ending = rest.cut_text("\n\n").1 else panic("a blank line follows them")
+    expect CommandResult { ..with_splits, stdout: start + ending }
+      == run_command(command, input: plan)
+  })
+}
+
+test "a target that's out of reach gets no splits" with scenarios {
+  with_tool(() => {
+    plan = race("1000", "power 0 1000; power 12 ?; target 4 0:40")
+    expect run_command("- --splits 125", input: plan) == run_command("-", input: plan)
+  })
+}

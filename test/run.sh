@@ -53,3 +53,20 @@ grep -qx 'pursuit: line 10: out of reach: at 3000 W the rider ends lap 4 at 0:44
 sed '1,/^$/d' out > hour.out
 expect_exit 0 found.plan
 cmp out hour.out
+
+# The most splits there can be. They add up as printed, match the laps on their lines, and leave
+# the rest of the report as it was.
+expect_exit 0 steady.plan --splits 1
+sed '/Split/,/^$/d' out | cmp - steady.out
+tr -d . < out | awk '
+  /^Finished/ { exit !(splits == 100000 && on_lines == 400 && $5 == elapsed && !wrong) }
+  /Split/ { in_splits = 1; next }
+  NF != 4 { next }
+  !in_splits { lap_at[$2] = $4; next }
+  {
+    elapsed = $4
+    total += $3
+    split(elapsed, clock, ":")
+    if ($1 != ++splits || $2 != splits || total != clock[1] * 60000 + clock[2]) wrong = 1
+    if (lap_at[$2] == elapsed) on_lines++
+  }'
