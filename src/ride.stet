@@ -1,6 +1,6 @@
 // One run of the simulation, from the gun to the finish or a stall.
 
-part proofs/progress
+part proofs/progress, proofs/splits
 
 import ./cornering { Speed }
 import ./motion { Motion, Rider, Watts }
@@ -40,11 +40,26 @@ pub fn simulate_ride(
 ) -> Run {
   spec lap_ends = plan.track.lap_ends(plan.distance)
   spec course = plan.track.course(plan.distance)
+  spec split_ends = track.split_ends(split_length, plan.distance)
 
   // Each lap is timed when the rider is at its line, and only a stall leaves a lap without a time.
   claim before Ride.cross_line(ride) { ride.meters == line_at(lap_ends, ride.crossings.size + 1) }
   claim result.crossings.size <= lap_ends.size
   claim (result.stall is none) == (result.crossings.size == lap_ends.size)
+
+  // Only a stall leaves a split without a time, and one that ends on a lap's line has that lap's.
+  claim result.splits.size <= split_ends.size
+  claim if result.stall is none { result.splits.size == split_ends.size }
+  claim every lap in 0..result.crossings.size {
+    every i in 0..split_ends.size {
+      if split_ends[i] == lap_ends[lap] { result.splits.get(i) == some(result.crossings[lap]) }
+    }
+  }
+
+  // So the splits of a finished ride end with its finishing time.
+  claim if result.stall is none and split_length is not none {
+    result.splits.last() == result.crossings.last()
+  }
 
   // A stall's distance lies in the lap after the last crossing, and in the place that it names.
   claim if result.stall is some(stall) {
@@ -75,6 +90,7 @@ pub fn simulate_ride(
   var progress = Progress.at_gun(plan, split_length)
   while not progress.ride.is_over() {
     invariant identical(progress.ride.course, course) and identical(progress.ride.rider, plan.rider)
+    invariant identical(progress.ride.split_ends, split_ends.map(track.to_float))
 
     progress.take_next_step(plan.schedule, size, steps)
   }
@@ -82,6 +98,18 @@ pub fn simulate_ride(
   ride = progress.ride
   proof if ride.stall is some(stall) {
     stall_is_in_its_lap(stall, course, ride.stretches_done, lap_ends)
+  }
+
+  prove every lap in 0..ride.crossings.size {
+    every i in 0..split_ends.size {
+      if split_ends[i] == lap_ends[lap] { ride.splits.get(i) == some(ride.crossings[lap]) }
+    }
+  } by {
+    if split_ends[i] == lap_ends[lap] { split_has_its_laps_time(ride, lap_ends, lap, i) }
+  }
+
+  proof if ride.stall is none and split_ends.size > 0 {
+    split_has_its_laps_time(ride, lap_ends, lap_ends.size - 1, split_ends.size - 1)
   }
 
   Run { crossings: ride.crossings, splits: ride.splits, stall: ride.stall }
@@ -94,11 +122,13 @@ pub type Progress { ride: Ride, now: RaceTime }
   claim @ride.is_over() or schedule.to_float(@now) <= @ride.time <= schedule.to_float(@now) + 1e-8
 
 pub fn Progress.at_gun(plan: Plan, split_length: SplitLength? = none) -> Progress {
+  split_ends = track.split_ends(split_length, plan.distance)
+  proof floats_stay_in_order(split_ends)
   ride = Ride {
     rider: plan.rider,
     radius: plan.track.radius(),
     course: plan.track.course(plan.distance),
-    split_ends: track.split_ends(split_length, plan.distance).map(track.to_float),
+    split_ends: split_ends.map(track.to_float),
   }
 
   Progress { ride, now: 0 }
@@ -173,7 +203,7 @@ fn Ride.bend(self) -> Radius? {
 fn Ride.take_step(edit self, end: F64, watts: Watts, steps: Steps) {
   proved require @is_on_course() and not @is_over()
   proved require is_next_step(@time, end)
-  claim @is_on_course() and identical(@course, old @course) and identical(@rider, old @rider)
+  claim @is_on_course() and @is_same_race(old self)
   claim @is_over() or end <= @time <= end + 1e-8
   claim before Ride.cross_line(ride) { ride.is_at_line(old @course) }
   claim before Ride.take_part(_, _, _, given) { given == steps }
@@ -196,7 +226,7 @@ fn Ride.take_step(edit self, end: F64, watts: Watts, steps: Steps) {
 fn Ride.take_part(edit self, end: F64, watts: Watts, steps: Steps) {
   proved require @is_on_course()
   proved require 0.0 <= @time <= end + 6e-9 and 0.0 <= end <= 2.5e6 and end - @time <= 10.5
-  claim @is_on_course() and identical(@course, old @course) and identical(@rider, old @rider)
+  claim @is_on_course() and @is_same_race(old self)
   claim old @time <= @time <= max(old @time, end) + 3e-9 and (@is_over() or end <= @time)
   claim before Ride.cross_line(ride) { ride.is_at_line(old @course) }
   claim before Ride.advance_to(ride, until, given) {
@@ -219,7 +249,7 @@ fn Ride.take_part(edit self, end: F64, watts: Watts, steps: Steps) {
 fn Ride.advance_to(edit self, end: F64, watts: Watts) {
   proved require @is_on_course()
   proved require 0.0 <= @time and 0.0 <= end <= 3e6 and end - @time <= 11.0
-  claim @is_on_course() and identical(@course, old @course) and identical(@rider, old @rider)
+  claim @is_on_course() and @is_same_race(old self)
   claim old @time <= @time <= max(old @time, end + 2e-9) and (@is_over() or end <= @time)
   claim before Ride.cross_line(ride) { ride.is_at_line(old @course) }
 
@@ -233,7 +263,7 @@ fn Ride.advance_to(edit self, end: F64, watts: Watts) {
   }
 
   while @time < end and not @is_over() {
-    invariant @is_on_course() and identical(@course, old @course) and identical(@rider, old @rider)
+    invariant @is_on_course() and @is_same_race(old self)
     invariant old @time <= @time <= max(old @time, end + 2e-9)
 
     stretch = @course[@stretches_done]
@@ -291,6 +321,17 @@ fn Ride.seconds_until_stall(self, next: Motion) -> F64? {
 // Times each split that this motion reaches before it leaves the stretch. Unlike a bend's end, a
 // split doesn't cut the step, since that would move the lap times.
 fn Ride.time_splits(edit self, next: Motion, stretch_end: F64) {
+  proved require are_in_order(@split_ends) and @splits.size <= @split_ends.size
+  proved require 0.0 <= @meters <= 2e5 and 0.0 <= stretch_end <= 1e5
+  proved require 0.0 <= next.seconds <= 11.0 and 1.0 <= next.wheel_ratio <= 1.6
+
+  // Timing a split does nothing to the ride.
+  claim identical(self, Ride { ..old self, splits: @splits })
+
+  spec arrival =
+    next.until_distance(stretch_end - (old @meters)).map(part => (old @time) + part.seconds)
+  claim are_timed_to(@split_ends, old @splits, @splits, stretch_end, arrival)
+
   while @split_ends.get(@splits.size) is some(end) and end <= stretch_end {
     part = next.until_distance(end - @meters) else return
     @splits.push(instant_at(@time + part.seconds))

@@ -27,7 +27,8 @@ pub table Place | description: Str    | is_bend: Bool {
 // A part of the race that is all straight or all bend. `end` is in meters from the start.
 pub data Stretch { place: Place, end: F64, ends_lap: Bool }
 
-pub fn to_float(length: Meters) -> F64 { F64(length.units) / 1000.0 }
+// This divides half millimeters, as a course does, so a split on a lap's line is at the same float.
+pub fn to_float(length: Meters) -> F64 { F64(2 * length.units) / 2000.0 }
 
 pub fn Track.lap_length(self) -> Meters { (@straight + @bend) * 2 }
 
@@ -47,6 +48,20 @@ pub fn Track.lap_ends(self, distance: Distance) -> List<Meters> {
 
 // Returns how far from the start each split ends. With no length, there are no splits.
 pub fn split_ends(length: SplitLength?, distance: Distance) -> List<Meters> {
+  claim (length is none) == (result.size == 0)
+  claim if length is some(each_split) {
+    result[result.size - 1] == distance
+      and distance.units <= result.size * each_split.units
+      and every i in 0..result.size - 1 {
+        result[i].units == (i + 1) * each_split.units and result[i] < distance
+      }
+  }
+
+  claim every i in 0..result.size { 0.001 <= result[i] <= distance }
+  claim every later in 0..result.size {
+    every earlier in 0..later { result[earlier] <= result[later] }
+  }
+
   if length is some(each_split) { ends_every(each_split, distance) } else { [] }
 }
 
@@ -62,6 +77,7 @@ fn ends_every(length: Meters, distance: Distance) -> List<Meters> {
 // Lays out a race that starts in the middle of the home straight, as a pursuit does.
 pub fn Track.course(self, distance: Distance) -> List<Stretch> {
   claim is_course_for(result, @lap_ends(distance))
+  claim moves_forward(result)
 
   // Counting in half millimeters keeps the middle of a straight exact.
   half_straight = @straight.units
@@ -132,6 +148,10 @@ pub spec fn start_of(course: [Stretch], i: Int) -> F64 {
 pub spec fn is_course_for(course: [Stretch], lap_ends: [Meters]) -> Bool {
   laps_in(course) == lap_ends.size
     and every i in 0..course.size { is_in_its_lap(course, i, lap_ends) }
+}
+
+pub spec fn moves_forward(course: [Stretch]) -> Bool {
+  every i in 0..course.size { start_of(course, i) < course[i].end }
 }
 
 pub spec fn is_in_its_lap(course: [Stretch], i: Int, lap_ends: [Meters]) -> Bool {

@@ -8,7 +8,14 @@ spec fn Ride.is_on_course(self) -> Bool {
     and is_in_order(@course)
     and @crossings.size == laps_in(@course[..done])
     and (done == @course.size or start_of(@course, done) <= @meters <= @course[done].end + 1e-9)
+    and @has_splits_in_step()
     and if @stall is some(stall) { is_in_stretch(stall, @course, done) } else { true }
+}
+
+spec fn Ride.is_same_race(self, other: Ride) -> Bool {
+  identical(@course, other.course)
+    and identical(@rider, other.rider)
+    and identical(@split_ends, other.split_ends)
 }
 
 spec fn is_in_order(course: [Stretch]) -> Bool {
