@@ -95,7 +95,8 @@ pub fn Track.course(self, distance: Distance) -> List<Stretch> {
   for done, lap_end in lap_ends {
     invariant covered == if done == 0 { 0 } else { 2 * lap_ends[done - 1].units }
     invariant laps_in(course) == done
-    invariant if done > 0 { course.size > 0 and course[course.size - 1].ends_lap }
+
+    // The stretches so far move forward, each in its own lap, and end at the last line.
     invariant is_laid_out(course, lap_ends, covered)
 
     line = 2 * lap_end.units
@@ -117,7 +118,6 @@ pub fn Track.course(self, distance: Distance) -> List<Stretch> {
           further_is_no_less(covered, end)
           further_is_no_less(end, line)
           prove laps_in(course[..so_far.size]) == done
-          prove is_in_its_lap(course, so_far.size, lap_ends)
         }
       }
 

@@ -62,12 +62,6 @@ proof fn floats_stay_in_order(ends: [Meters]) {
   }
 
   claim are_in_order(ends.map(track.to_float))
-
-  prove every later in 0..ends.size {
-    every earlier in 0..=later {
-      0.0 < track.to_float(ends[earlier]) <= track.to_float(ends[later]) <= 1e5
-    }
-  }
 }
 
 // Returns which stretch ends the lap that has this many before it.
