@@ -276,6 +276,7 @@ fn Ride.advance_to(edit self, end: F64, watts: Watts) {
     prove 0.0 <= possible.seconds <= whole.seconds <= 11.0
     prove 0.0 <= start_of(@course, @stretches_done) <= stretch.end <= 1e5
 
+    spec earlier = self
     @time_splits(possible, stretch.end)
     if possible.until_distance(stretch.end - @meters) is some(part) {
       proof time_moves_on(@time, end, part.seconds)
@@ -284,8 +285,12 @@ fn Ride.advance_to(edit self, end: F64, watts: Watts) {
       @meters = stretch.end
       @stretches_done += 1
       if stretch.ends_lap { @cross_line() }
+
+      // A split on this line was timed from the same motion as the lap, so their times are equal.
+      proof splits_keep_up_past_stretch(earlier, @splits, @crossings, @time)
     } else if stall_after is not none {
       proof {
+        splits_keep_up_within_stretch(earlier, @splits)
         time_moves_on(@time, end, possible.seconds)
         motion.cut_step_is_paid_for(@rider, whole, possible, possible, watts)
         stays_in_stretch(@meters, stretch.end, possible)
@@ -295,6 +300,7 @@ fn Ride.advance_to(edit self, end: F64, watts: Watts) {
       cause: StallCause = if @is_under_way { :slowed } else { :never_got_going }
       @stall = Stall { cause, time: instant_at(@time), meters: @meters, place: stretch.place }
     } else {
+      proof splits_keep_up_within_stretch(earlier, @splits)
       proof stays_in_stretch(@meters, stretch.end, whole)
       proof time_moves_on(@time, end, whole.seconds)
       proof motion.cut_step_is_paid_for(@rider, whole, whole, whole, watts)

@@ -55,6 +55,39 @@ spec fn are_timed_to(
     and (arrival is none or after.size == ends.size or stretch_end < ends[after.size])
 }
 
+proof fn splits_keep_up_within_stretch(before: Ride, splits: [Instant]) {
+  require before.has_splits_in_step(), before.stretches_done < before.course.size
+
+  spec done = before.stretches_done
+
+  require are_timed_to(before.split_ends, before.splits, splits, before.course[done].end, none)
+
+  claim splits_keep_up(before.course, done, before.crossings, before.split_ends, splits)
+}
+
+proof fn splits_keep_up_past_stretch(
+  before: Ride,
+  splits: [Instant],
+  crossings: [Instant],
+  arrival: F64,
+) {
+  require before.has_splits_in_step(), before.stretches_done < before.course.size
+
+  spec done = before.stretches_done
+  spec laps = before.crossings.size
+
+  require is_in_order(before.course)
+  require laps == laps_in(before.course[..done])
+  require laps <= crossings.size, crossings[..laps] == before.crossings
+  require if before.course[done].ends_lap {
+    laps < crossings.size and (arrival * 1e9).round().to_int() == some(crossings[laps].units)
+  }
+
+  require are_timed_to(before.split_ends, before.splits, splits, before.course[done].end, arrival)
+
+  claim splits_keep_up(before.course, done + 1, crossings, before.split_ends, splits)
+}
+
 proof fn floats_stay_in_order(ends: [Meters]) {
   require every i in 0..ends.size { 0.001 <= ends[i] <= 100_000 }
   require every later in 0..ends.size {
