@@ -223,7 +223,7 @@ fn Ride.take_step(edit self, end: F64, watts: Watts, steps: Steps) {
 
 // Halving the step size wouldn't do. A stage or a spell at the maximum force that's shorter than
 // half a step would be the same in both runs, and they would agree however wrong they were.
-fn Ride.take_part(edit self, end: F64, watts: Watts, steps: Steps) {
+inline fn Ride.take_part(edit self, end: F64, watts: Watts, steps: Steps) {
   proved require @is_on_course()
   proved require 0.0 <= @time <= end + 6e-9 and 0.0 <= end <= 2.5e6 and end - @time <= 10.5
   claim @is_on_course() and @is_same_race(old self)
@@ -246,7 +246,7 @@ fn Ride.take_part(edit self, end: F64, watts: Watts, steps: Steps) {
 }
 
 // The forces jump where a bend begins or ends, so the rest of the step is worked out again there.
-fn Ride.advance_to(edit self, end: F64, watts: Watts) {
+inline fn Ride.advance_to(edit self, end: F64, watts: Watts) {
   proved require @is_on_course()
   proved require 0.0 <= @time and 0.0 <= end <= 3e6 and end - @time <= 11.0
   claim @is_on_course() and @is_same_race(old self)
