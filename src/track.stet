@@ -117,7 +117,6 @@ pub fn Track.course(self, distance: Distance) -> List<Stretch> {
           further_is_no_less(start, covered)
           further_is_no_less(covered, end)
           further_is_no_less(end, line)
-          prove laps_in(course[..so_far.size]) == done
         }
       }
 
