@@ -307,16 +307,46 @@ test "a target that's out of reach prints only how 3000 W misses it" with scenar
         exit_code: 4,
         stderr: "pursuit: line 12: out of reach: at 3000 W the rider ends lap 4 at 0:44.655\n",
       }
+  })
+}
 
-    expect run_command(
-      "-",
-      input: race("1000", "power 0 1000; power 5 0; power 5:00 ?; target 4 6:00"),
-    )
-      == CommandResult {
-        exit_code: 4,
-        stderr: "pursuit: line 13: out of reach: at 3000 W the rider stalled in the first bend of "
-          + "lap 4, 790.3 m from the start, at 3:09.547\n",
-      }
+fn out_of_reach(messages: [Str]) -> CommandResult {
+  CommandResult { exit_code: 4, stderr: messages.map(message => "pursuit: {message}\n").join("") }
+}
+
+test "a stall on a power that was found for an earlier target names that power" with scenarios {
+  with_tool(() => {
+    coasting = race("4000", "power 0 1000; power 12 ?; target 1 0:25; power 4:00 ?; target 16 9:00")
+    expect run_command("-", input: coasting) == out_of_reach([
+      "line 14: out of reach: the rider stalled in the back straight of lap 5, 1130.3 m from the start, at 3:35.925, before this target's ? began",
+      "the rider was then on 0.0 W, found for the target on line 12",
+    ])
+
+    creeping = race("4000", "power 0 1000; power 5 ?; target 1 0:40; power 4:00 ?; target 16 9:00")
+      .replace("0.002", "0.015")
+    expect run_command("-", input: creeping) == out_of_reach([
+      "line 14: out of reach: the rider stalled in the first bend of lap 2, 282.9 m from the start, at 0:56.612, before this target's ? began",
+      "the rider was then on 4.1 W, found for the target on line 12",
+    ])
+  })
+}
+
+test "a stall on a power that the coach gave isn't blamed on a later ?" with scenarios {
+  with_tool(() => {
+    plan = race("1000", "power 0 1000; power 5 0; power 5:00 ?; target 4 6:00")
+    expect run_command("-", input: plan) == out_of_reach([
+      "line 13: out of reach: the rider stalled in the first bend of lap 4, 790.3 m from the start, at 3:09.547, before this target's ? began",
+    ])
+  })
+}
+
+test "a stall at the very time of a ? comes before it" with scenarios {
+  with_tool(() => {
+    stalled = "the rider stalled in the home straight of lap 1, 0.0 m from the start, at 0:10.000"
+    expect run_command("-", input: race("4000", "power 0 0; power 10 ?; target 1 1:00"))
+      == out_of_reach(["line 12: out of reach: {stalled}, before this target's ? began"])
+    expect run_command("-", input: race("4000", "power 0 0; power 9.999 ?; target 1 1:00"))
+      == out_of_reach(["line 12: out of reach: at 3000 W {stalled}"])
   })
 }
 
