@@ -350,6 +350,76 @@ test "a stall at the very time of a ? comes before it" with scenarios {
   })
 }
 
+// A power line that lasts for some tens of seconds. A `?` has a target for the next lap at its end.
+table Effort | watts: Str {
+  unknown    | "?"
+  coast      | "0"
+  creep      | "5"
+  sprint     | "1000"
+}
+
+type Tens = Int where 1 <= it <= 6
+data Spell { effort: Effort, tens: Tens }
+type Spells = List<Spell> where it.size <= 6
+
+// When a power line begins, and if it's a `?`, the line that its target is on.
+data PowerLine { from: Instant, target_line: Int? }
+
+// On these short, rough laps, a rider who eases off stalls within a spell or two.
+fn plan_of(spells: [Spell]) -> (Text, List<PowerLine>) {
+  var plan = figures.replace("52.7", "0").replace("72.3", "20").replace("0.002", "0.05")
+  var lines = List<PowerLine>(), seconds = 0, lap = 0
+  for spell in spells {
+    var line = PowerLine { from: Instant.units(seconds * 1_000_000_000), target_line: none }
+    plan.add("\npower {seconds} {spell.effort.watts}")
+    seconds += spell.tens * 10
+    if spell.effort is :unknown {
+      lap += 1
+      plan.add("\ntarget {lap} {seconds}")
+      line.target_line = plan.lines().size
+    }
+
+    lines.push(line)
+  }
+
+  (plan, lines)
+}
+
+test "a missed target is only blamed on a power that the rider rode" (spells: Spells)
+    with scenarios {
+  with_tool(() => {
+    opening = Spell { effort: each(Effort.all), tens: 1 }
+    (plan, lines) = plan_of([opening] + spells + [Spell { effort: :unknown, tens: 1 }])
+    paced = pacing.find_powers(plan_file.parse(plan), 0.1)
+    missed = paced.out_of_reach else return
+    if verdict.assess(paced.plan, 0.1, 100) is :rejected(_) { return }
+
+    told = run_command("- --step 0.1 --tolerance 100", input: plan)
+    stall = ride.simulate_ride(paced.plan, 0.1, :halved).stall
+    ridden = lines.filter(line => line.from < (stall?.time else 1_000_000))
+    messages = told.stderr.lines()
+    start = "pursuit: line {missed.line}: out of reach:"
+    expect told.exit_code == 4 and told.stdout == ""
+
+    if ridden.any(line => line.target_line == some(missed.line)) {
+      expect messages[0].starts_with("{start} at 3000 W the rider ")
+      expect not told.stderr.contains("began") and not told.stderr.contains("found for")
+      return
+    }
+
+    expect messages[0].starts_with("{start} the rider stalled in ")
+    expect messages[0].ends_with(", before this target's ? began")
+    if ridden.last()?.target_line is some(line) {
+      watts = paced.plan.schedule.stages[ridden.size - 1].watts.to_fixed(1)
+      expect messages.size == 2
+      expect messages[1]
+        == "pursuit: the rider was then on {watts} W, found for the target on line {line}"
+    } else {
+      expect messages.size == 1
+    }
+  })
+}
+
 test "a stall after a target that's out of reach is still placed" with scenarios {
   with_tool(() => {
     by_hand =
