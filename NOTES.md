@@ -16,6 +16,7 @@
 10. The splits of a finished ride cover exactly the race distance, and their printed times add up to the printed finishing time.
 11. A split that ends on a lap's line has that lap's elapsed time.
 12. In a report with splits, the powers and the lap times are those that I get without the option.
+13. I'm never told that a rider stalled at 3000 W unless the missed target's `?` had begun.
 
 ## Other rules
 - Only one of a plan's mistakes is reported. That's the first line with a mistake of form or a bad `power` or `target` line, or else a `?` that no target follows, or else the first figure, in README.md's order, that's missing or has a bad value, or else the first target beyond the last lap.
@@ -26,7 +27,7 @@
 - The maximum starting force limits the drive for the whole ride.
 - Lap and split times are differences of rounded elapsed times, so identical ones can differ by a millisecond.
 - "Before rounding" means to the nanosecond, which is how a run times its laps. So a lap that's printed at its target's very time may have missed it.
-- A `?` looks only at its own target. It gets 0 W if that will do, even if the rider then stalls and puts the next target out of reach.
+- A stall at the very nanosecond that the power changes is on the power before the change.
 - A rider who reaches the finish at the very moment of a stall has finished, and one who reaches the end of a split then gets its time.
 - A rejection names the time that moved most, whether it's a lap's or a split's. In a tie it names the lap's.
 - A rejection over a split comes before a target that's out of reach, as any rejection does.

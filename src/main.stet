@@ -86,7 +86,10 @@ fn main() -> u8 {
   }
 
   if paced.out_of_reach is some(target) {
-    for message in report.out_of_reach(target, run) { _ = complain(exit_out_of_reach, message) }
+    for message in report.out_of_reach(target, paced, run) {
+      _ = complain(exit_out_of_reach, message)
+    }
+
     return exit_out_of_reach
   }
 

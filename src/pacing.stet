@@ -31,6 +31,12 @@ pub data Found { target: Target, from: RaceTime, power: Power }
 // The plan with its final powers. There's one in `found` for each target before `out_of_reach`.
 pub data Pacing { plan: Plan, found: List<Found>, out_of_reach: Target? }
 
+// Returns the power that's ridden up to this time, if it's one that was found.
+pub fn Pacing.found_up_to(self, time: Instant) -> Found? {
+  stage = try @plan.schedule.stages.find_last_where(it => ride.to_instant(it.from) < time)
+  @found.first_where(it => it.target.stage == stage)
+}
+
 // Division rounds correctly, so this is the very float that the printed power reads back as.
 pub fn to_watts(power: Power) -> Watts {
   claim never panics

@@ -1,7 +1,7 @@
 // Words a verdict for the coach.
 
 import unicode
-import ./pacing { Found, Target, max_power }
+import ./pacing { Found, Pacing, Target, max_power }
 import ./ride { Instant, Run, Stall, stall_speed, start_allowance }
 import ./track { Meters }
 import ./verdict { Disagreement, Shift, Tolerance }
@@ -95,10 +95,21 @@ fn power_line(found: Found) -> Text {
 }
 
 // Says how this run missed its target. A stall in a later lap gets a message of its own.
-pub fn out_of_reach(target: Target, run: Run) -> List<Text> {
-  watts = max_power.text().without_trailing_zeros()
-  start = "line {target.line}: out of reach: at {watts} W the rider"
+pub fn out_of_reach(target: Target, paced: Pacing, run: Run) -> List<Text> {
+  heading = "line {target.line}: out of reach:"
   ended = ending(run, decimals: 1)
+
+  began = ride.to_instant(paced.plan.schedule.stages[target.stage].from)
+  if run.stall?.time is some(time) and time <= began {
+    early = "{heading} the rider {ended}, before this target's ? began"
+    found = paced.found_up_to(time) else return [early]
+    return [
+      early,
+      "the rider was then on {found.power} W, found for the target on line {found.target.line}",
+    ]
+  }
+
+  start = "{heading} at {max_power.text().without_trailing_zeros()} W the rider"
   crossing = run.crossings.get(target.lap - 1) else return ["{start} {ended}"]
   late = "{start} ends lap {target.lap} at {clock(milliseconds(crossing))}"
   if run.stall is none { [late] } else { [late, "the rider then {ended}"] }

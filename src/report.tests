@@ -1,3 +1,5 @@
+import ./plans { pursuit }
+import ./schedule { RaceTime, Stage }
 import ./verdict { judge }
 
 const in_a_bend = Stall { cause: :slowed, time: 75.0004, meters: 301.26, place: :first_bend }
@@ -110,11 +112,43 @@ test "a target that's out of reach gets its lap's time, and any stall is placed"
   late = "line 9: out of reach: at 3000 W the rider ends lap 1 at 0:30.000"
   place = "stalled in the first bend of lap 2, 301.3 m from the start, at 1:15.000"
   stalled = Run { crossings: [30], stall: in_a_bend }
+  plan = pursuit(950.0, [Stage { from: 12, watts: 3000.0 }])
+  paced = Pacing { plan, found: [], out_of_reach: target }
 
-  expect out_of_reach(target, Run { crossings: [30, 80], stall: none }) == [late]
-  expect out_of_reach(target, stalled) == [late, "the rider then {place}"]
-  expect out_of_reach(Target { ..target, lap: 2 }, stalled)
+  expect out_of_reach(target, paced, Run { crossings: [30, 80], stall: none }) == [late]
+  expect out_of_reach(target, paced, stalled) == [late, "the rider then {place}"]
+  expect out_of_reach(Target { ..target, lap: 2 }, paced, stalled)
     == ["line 9: out of reach: at 3000 W the rider {place}"]
+}
+
+test "a stall at a change of power is on the power before it, to the nanosecond" {
+  (time, watts_and_line): (Instant, (Str, Int)?) = each(
+    (12, none),
+    (12.000000001, ("3000.0", 7)),
+    (20, ("3000.0", 7)),
+    (20.000000001, none),
+    (40, none),
+    (40.000000001, ("0.0", 10)),
+    (50, ("0.0", 10)),
+  )
+
+  stages: [(RaceTime, F64)] = [(12, 3000.0), (20, 0.0), (40, 0.0), (50, 3000.0)]
+  missed = Target { line: 12, stage: 4, lap: 3, time: 60 }
+  paced = Pacing {
+    plan: pursuit(950.0, stages.map(((from, watts)) => Stage { from, watts })),
+    found: [
+      Found { target: Target { line: 7, stage: 1, lap: 1, time: 15 }, from: 12, power: 3000 },
+      Found { target: Target { line: 10, stage: 3, lap: 2, time: 45 }, from: 40, power: 0 },
+    ],
+    out_of_reach: missed,
+  }
+
+  run = Run { crossings: [5, 10], stall: Stall { ..in_a_bend, time } }
+  messages = out_of_reach(missed, paced, run)
+  expect messages[0].ends_with(", before this target's ? began")
+  expect messages.get(1) == watts_and_line.map(((watts, line)) => {
+    "the rider was then on {watts} W, found for the target on line {line}"
+  })
 }
 
 // Reads back a time such as 19.825 or 4:11.545.
