@@ -192,6 +192,52 @@ fn race(meters: Str, lines: Str) -> Text {
   "{figures.replace("distance_m 600", "distance_m {meters}")}\n{lines.replace("; ", "\n")}\n"
 }
 
+// The shortest lap and the highest center of mass that a plan may have.
+fn tightest_race(meters: Str, lines: Str) -> Text {
+  race(meters, lines).replace("52.7", "0").replace("72.3", "20").replace("mass_m 1", "mass_m 2")
+}
+
+test "on the tightest track, the times are those of README.md's equations" with scenarios {
+  with_tool(() => {
+    expect run_command("-", input: tightest_race("4000", "power 0 37")).stdout
+      .ends_with("100          4000         5.610  9:46.016\n\nFinished 4000 m in 9:46.016\n")
+
+    stdout = """
+      Lap  Distance (m)  Lap time (s)   Elapsed
+        1            40        12.876  0:12.876
+        2            80         7.436  0:20.312
+        3           120         6.254  0:26.566
+        4           160         5.644  0:32.210
+        5           200         5.269  0:37.479
+        6           240         5.016  0:42.495
+        7           280         4.837  0:47.332
+        8           320         4.704  0:52.036
+        9           360         4.604  0:56.640
+       10           400         4.527  1:01.167
+       11           440         4.466  1:05.633
+       12           480         4.417  1:10.050
+       13           520         4.379  1:14.429
+       14           560         4.348  1:18.777
+       15           600         4.323  1:23.100
+       16           640         4.302  1:27.402
+       17           680         4.286  1:31.688
+       18           720         4.271  1:35.959
+       19           760         4.261  1:40.220
+       20           800         4.251  1:44.471
+       21           840         4.243  1:48.714
+       22           880         4.238  1:52.952
+       23           920         4.232  1:57.184
+       24           960         4.227  2:01.411
+       25          1000         4.224  2:05.635
+
+      Finished 1000 m in 2:05.635
+
+      """
+
+    expect run_command("-", input: tightest_race("1000", "power 0 67")) == CommandResult { stdout }
+  })
+}
+
 test "a power is found between two that are given" with scenarios {
   with_tool(() => {
     plan = race("4000", "power 0 1000; power 12 ?; power 3:40 520; target 16 4:10")

@@ -38,6 +38,10 @@ expect_exit 0 long.plan
 cmp out steady.out
 grep -q '^400  *100000 ' out
 
+# The longest distance on the tightest track, where an error in the lean adds up most.
+{ figures 100000 | sed 's/52.7/0/; s/72.3/20/'; printf 'center_of_mass_m 2\npower 0 50\n'; } | expect_exit 0 -
+grep -qx 'Finished 100000 m in 201:41.031' out
+
 { figures 1000; printf 'power 0 1000\npower 12 ?\ntarget 4 0:40\n'; } | expect_exit 4 -
 [ ! -s out ]
 grep -qx 'pursuit: line 10: out of reach: at 3000 W the rider ends lap 4 at 0:44.655' err
