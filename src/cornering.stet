@@ -26,6 +26,8 @@ pub const upright = Lean { wheel_ratio: 1.0, tire_load: 1.0 }
 const balance_rounds = 6
 
 pub fn lean_in_bend(speed: Speed, radius: Radius, height: Height) -> Lean {
+  claim result.balances(speed, radius, height)
+
   // The lean and the radius of the body's path depend on each other, so they're found by iteration.
   var body_radius: F64 = radius
   for _ in 0..balance_rounds {
@@ -43,3 +45,12 @@ fn tangent_of_lean(speed: Speed, body_radius: F64) -> F64 {
 }
 
 fn secant(tangent: F64) -> F64 { (1.0 + tangent * tangent).sqrt() }
+
+// Whether README.md's equations hold, to 1 part in 10¹³. No ride lasts much over 10⁵ s.
+spec fn Lean.balances(self, speed: Speed, radius: Radius, height: Height) -> Bool {
+  body_radius = radius / @wheel_ratio
+  tangent = speed * speed / (9.80665 * body_radius)
+  sine = tangent / @tire_load
+  (@tire_load - (1.0 + tangent * tangent).sqrt()).abs() <= 1e-13 * @tire_load
+    and (body_radius - (radius - height * sine)).abs() <= 1e-13 * radius
+}

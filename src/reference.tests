@@ -1,16 +1,17 @@
 // Compares the simulator with a slow, plain model that shares none of its code. The model steps
 // kinetic energy along the track, where the simulator steps speed through time.
 
+import ./cornering { Height }
 import ./motion { Rider }
 import ./plans { pursuit, seconds }
 import ./ride { Plan, simulate_ride }
 import ./schedule { Stage, StepSize }
-import ./track { Meters, Track }
+import ./track { BendLength, Meters, Track }
 
 // Finds the angle of lean by bisection.
 fn lean_angle(speed: F64, radius: F64, height: F64) -> F64 {
   var low = 0.0, high = 1.57
-  for _ in 0..24 {
+  for _ in 0..52 {
     angle = (low + high) / 2.0
     if 9.80665 * (radius - height * angle.sin()) * angle.tan() < speed * speed {
       low = angle
@@ -147,6 +148,30 @@ test "the first lap of any likely rider and track matches the model" (figures: [
   run = simulate_ride(plan, 0.01, :halved)
   expect run.crossings.size == 1
   expect seconds(run.crossings[0]).is_near(model_crossings(plan)[0], 0.001)
+}
+
+// A steady speed has no error from stepping, so any error that's left is the lean's.
+test "over 100 km of any bend, a steady speed is timed to 0.01 ms" (
+  any_bend: BendLength,
+  height: Height,
+  pace: Percent,
+) {
+  bend: BendLength = each(20, any_bend)
+  speed = between(1.1, 40.0, pace)
+  radius = F64(bend.units) / 1000.0 / 3.141592653589793
+  angle = lean_angle(speed, radius, height)
+  wheel_speed = speed * radius / (radius - height * angle.sin())
+  watts = 0.002 * 80.0 * 9.80665 / angle.cos() * wheel_speed + 0.12 * speed * speed * speed
+
+  plan = Plan {
+    ..pursuit(500.0, [Stage { from: 10, watts }], Rider { ..plans.pursuiter, height }),
+    track: Track { straight: 0, bend },
+    distance: 100_000,
+  }
+
+  // The speed has settled by 10 km, so the rest gets nine tenths of the allowance.
+  splits = simulate_ride(plan, 2, :whole, 10_000).splits
+  expect (seconds(splits[9]) - seconds(splits[0])).is_near(90_000.0 / wheel_speed, 9e-6)
 }
 
 test "halving the step cuts the error by about four" {
