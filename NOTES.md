@@ -17,6 +17,7 @@
 11. A split that ends on a lap's line has that lap's elapsed time.
 12. In a report with splits, the powers and the lap times are those that I get without the option.
 13. I'm never told that a rider stalled at 3000 W unless the missed target's `?` had begun.
+14. In every bend that a plan allows, the lean balances as README.md says, closely enough to move no time by more than 0.01 ms, even over 100 km.
 
 ## Other rules
 - Only one of a plan's mistakes is reported. That's the first line with a mistake of form or a bad `power` or `target` line, or else a `?` that no target follows, or else the first figure, in README.md's order, that's missing or has a bad value, or else the first target beyond the last lap.

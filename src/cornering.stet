@@ -2,6 +2,8 @@
 //
 //   tan(lean) = speed² / (gravity × (radius − height × sin(lean)))
 
+part proofs/balance
+
 import ./track { Radius }
 
 pub const gravity = 9.80665
@@ -22,25 +24,36 @@ pub type Lean {
 
 pub const upright = Lean { wheel_ratio: 1.0, tire_load: 1.0 }
 
-// Each round cuts the error by at least 5 times, and by about 60 times on a real track.
-const balance_rounds = 6
+// The radius of the body's path is at most 2 m less than the bend's, and a guess is never far off.
+type BodyRadius = F64 where 3.0 <= it <= 32_001.0
+
+// A lean counts as balanced within this share of the radius, which is well above rounding.
+const balance_slack = 1e-14
 
 pub fn lean_in_bend(speed: Speed, radius: Radius, height: Height) -> Lean {
   claim result.balances(speed, radius, height)
 
-  // The lean and the radius of the body's path depend on each other, so they're found by iteration.
-  var body_radius: F64 = radius
-  for _ in 0..balance_rounds {
-    invariant radius - 2.01 <= body_radius <= radius
+  // The lean and the radius of the body's path depend on each other, so that radius is found by
+  // Newton's method. A real track takes two or three corrections, and the tightest bend four.
+  var guess: BodyRadius = radius
+  loop {
+    tangent = tangent_of_lean(speed, guess)
+    tire_load = secant(tangent)
+    inset = height * tangent / tire_load
+    body_radius = radius - inset
+    error = guess - body_radius
+    if error.abs() <= balance_slack * radius {
+      proof close_guess_balances(speed, radius, height, guess)
+      return Lean { wheel_ratio: radius / body_radius, tire_load }
+    }
 
-    tangent = tangent_of_lean(speed, body_radius)
-    body_radius = radius - height * tangent / secant(tangent)
+    // This is how fast the error grows with the guess.
+    slope = 1.0 - inset / (guess * tire_load * tire_load)
+    guess -= error / slope
   }
-
-  Lean { wheel_ratio: radius / body_radius, tire_load: secant(tangent_of_lean(speed, body_radius)) }
 }
 
-fn tangent_of_lean(speed: Speed, body_radius: F64) -> F64 {
+fn tangent_of_lean(speed: Speed, body_radius: BodyRadius) -> F64 {
   speed * speed / (gravity * body_radius)
 }
 
