@@ -322,6 +322,22 @@ test "a target that coasting meets gets 0 W" with scenarios {
   })
 }
 
+// A harder burst gets the rider under way only to stall, and a gentler one waits for the 500 W.
+test "the help promises no more than a found power keeps" with scenarios {
+  with_tool(() => {
+    later = "power 0.5 0; power 9 500"
+    expect run_command("-", input: race("4000", "power 0 ?; {later}; target 16 4:25")).stdout
+      .starts_with("power 0 121.7  # lap 16 by 4:25.000\n")
+    expect run_command("-", input: race("4000", "power 0 100; {later}")).exit_code == 1
+    expect run_command("-", input: race("4000", "power 0 40; {later}")).stdout
+      .ends_with("Finished 4000 m in 4:24.841\n")
+
+    help = run_command("--help").stdout.replace("\n", " ")
+    expect not help.contains("least power")
+    expect help.contains("meets its target time, where 0.1 W less wouldn't")
+  })
+}
+
 test "a stall after the last target is reported below the powers" with scenarios {
   with_tool(() => {
     plan = race("4000", "power 0 ?; target 2 40; power 1:00 0")
