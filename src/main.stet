@@ -15,8 +15,8 @@ const exit_bad_input: u8 = 2
 const exit_unreliable: u8 = 3
 const exit_out_of_reach: u8 = 4
 
-// Simulates a track pursuit from a power schedule, and prints the lap times. It first finds the
-// least power for each ? in the schedule that meets its target time.
+// Simulates a track pursuit from a power schedule, and prints the lap times. For each ? in the
+// schedule, it first finds a power that meets its target time, where 0.1 W less wouldn't.
 data Options {
   plan: cli.FileOrDash,          // the track, the rider and the schedule, or - for standard input
   step: StepSize = 0.01,         // the time step, as a plain decimal

@@ -1,4 +1,4 @@
-// Finds the least powers that meet a coach's target times.
+// Finds powers that meet a coach's target times.
 
 import ./motion { Watts }
 import ./ride { Instant, Plan, Progress }
@@ -51,12 +51,14 @@ pub fn find_powers(request: Request, size: StepSize) -> Pacing {
   claim every i, found in result.found { found.target == request.targets[i] }
 
   // Each answer is that of a search for its own target, with the coach's step.
-  claim before set_least_power(_, _, _, given) { given == size }
+  claim before set_power_for_target(_, _, _, given) { given == size }
   claim every found in result.found {
-    set_least_power(_, _, found.target, _) returned some(found.power)
+    set_power_for_target(_, _, found.target, _) returned some(found.power)
   }
 
-  claim if result.out_of_reach is some(missed) { set_least_power(_, _, missed, _) returned none }
+  claim if result.out_of_reach is some(missed) {
+    set_power_for_target(_, _, missed, _) returned none
+  }
 
   // Nothing changes but the watts of the stages that were asked for.
   claim keeps_what_was_given(result.plan, request)
@@ -71,7 +73,7 @@ pub fn find_powers(request: Request, size: StepSize) -> Pacing {
   for target in request.targets {
     from = plan.schedule.stages[target.stage].from
     progress.ride_until(from, plan.schedule, size)
-    power = set_least_power(edit plan.schedule, progress, target, size)
+    power = set_power_for_target(edit plan.schedule, progress, target, size)
       else return Pacing { plan, found, out_of_reach: target }
     found.push(Found { target, from, power })
   }
@@ -80,7 +82,7 @@ pub fn find_powers(request: Request, size: StepSize) -> Pacing {
 }
 
 // Returns none, and leaves the stage at the most power, if that misses the target.
-fn set_least_power(
+fn set_power_for_target(
   edit powers: Schedule,
   start: Progress,
   target: Target,
