@@ -5,7 +5,7 @@
 
 ## Rules that must always hold
 1. I never get times that halving the step moves by more than my tolerance, and a ride that both runs finish within it is never rejected.
-2. A rider who stalls gets no finishing time, and I'm told where it happened.
+2. A rider who stalls gets no finishing time, and I'm told where it happened. The two runs decide who stalls.
 3. The laps cover exactly the race distance, and the printed lap times add up to the printed finishing time.
 4. The rider rides the power that I planned for each moment, and never gains energy that the plan didn't supply.
 5. In a bend the body's path is never longer than the wheels', and the tires never press less than on a straight.

@@ -64,6 +64,24 @@ test "a rider who only just gets under way stalls on slowing down" with scenario
   })
 }
 
+// This rider is a hair under 1 m/s at 10 s.
+test "the two runs decide a stall, and a smaller step narrows their margin" with scenarios {
+  with_tool(() => {
+    plan = race("250", "power 0 12.5")
+      .replace("mass_kg 82", "mass_kg 75")
+      .replace("0.19", "0.2")
+      .replace("0.002", "0.015")
+      .replace("450", "334")
+    expect run_command("-", input: plan) == CommandResult {
+      exit_code: 1,
+      stdout: "Stalled in the home straight of lap 1, 7.9 m from the start, at 0:10.000.\n"
+        + "The rider didn't reach 1 m/s within 10 s. There is no finishing time.\n",
+    }
+
+    expect run_command("- --step 0.1", input: plan).stdout.ends_with("Finished 250 m in 3:47.345\n")
+  })
+}
+
 // The longer the effort, the further around the track the rider coasts.
 test "a stall names the part of the track that its distance lies in" with scenarios {
   with_tool(() => {
