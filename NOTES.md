@@ -1,7 +1,7 @@
 # Notes
 
 ## Open questions about the spec
-- **May `--splits` get a ride rejected that passes without it?** The ticket doesn't mention the step check, but rule 1 covers every time that's printed. So splits are held to the tolerance as laps are. A ride is also rejected if only the run with the step halved reaches a split, since nothing then checks that time.
+None.
 
 ## Rules that must always hold
 1. I never get times that halving the step moves by more than my tolerance, and a ride that both runs finish within it is never rejected.
