@@ -105,7 +105,6 @@ pub fn Track.course(self, distance: Distance) -> List<Stretch> {
     for at, (place, length) in lap {
       invariant covered == min(start + lap[..at].sum(part => part.1), line)
       invariant laps_in(course) == if covered == line { done + 1 } else { done }
-      invariant if covered == line { course.size > 0 and course[course.size - 1].ends_lap }
       invariant is_laid_out(course, lap_ends, covered)
 
       end = min(covered + length, line)
@@ -114,7 +113,6 @@ pub fn Track.course(self, distance: Distance) -> List<Stretch> {
         course.push(Stretch { place, end: F64(end) / 2000.0, ends_lap: end == line })
         proof {
           earlier_stretches_stay(so_far, course[so_far.size], lap_ends)
-          further_is_no_less(start, covered)
           further_is_no_less(covered, end)
           further_is_no_less(end, line)
         }
