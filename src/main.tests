@@ -430,12 +430,14 @@ test "a stall at the very time of a ? comes before it" with scenarios {
   })
 }
 
-// A power line that lasts for some tens of seconds. A `?` has a target for the next lap at its end.
-table Effort | watts: Str {
-  unknown    | "?"
-  coast      | "0"
-  creep      | "5"
-  sprint     | "1000"
+// A power line that lasts for some tens of seconds. A `?` has a target at its end, `laps` further
+// on.
+table Effort  | watts: Str | laps: Int {
+  easy_target | "?"        | 1
+  hard_target | "?"        | 6
+  coast       | "0"        | 0
+  creep       | "5"        | 0
+  sprint      | "1000"     | 0
 }
 
 type Tens = Int where 1 <= it <= 6
@@ -447,14 +449,18 @@ data PowerLine { from: Instant, target_line: Int? }
 
 // On these short, rough laps, a rider who eases off stalls within a spell or two.
 fn plan_of(spells: [Spell]) -> (Text, List<PowerLine>) {
-  var plan = figures.replace("52.7", "0").replace("72.3", "20").replace("0.002", "0.05")
+  var plan = figures
+    .replace("600", "2000")
+    .replace("52.7", "0")
+    .replace("72.3", "20")
+    .replace("0.002", "0.05")
   var lines = List<PowerLine>(), seconds = 0, lap = 0
   for spell in spells {
     var line = PowerLine { from: Instant.units(seconds * 1_000_000_000), target_line: none }
     plan.add("\npower {seconds} {spell.effort.watts}")
     seconds += spell.tens * 10
-    if spell.effort is :unknown {
-      lap += 1
+    if spell.effort.laps > 0 {
+      lap += spell.effort.laps
       plan.add("\ntarget {lap} {seconds}")
       line.target_line = plan.lines().size
     }
@@ -469,7 +475,7 @@ test "a missed target is only blamed on a power that the rider rode" (spells: Sp
     with scenarios {
   with_tool(() => {
     opening = Spell { effort: each(Effort.all), tens: 1 }
-    (plan, lines) = plan_of([opening] + spells + [Spell { effort: :unknown, tens: 1 }])
+    (plan, lines) = plan_of([opening] + spells + [Spell { effort: :hard_target, tens: 1 }])
     paced = pacing.find_powers(plan_file.parse(plan), 0.1)
     missed = paced.out_of_reach else return
     if verdict.assess(paced.plan, 0.1, 100) is :rejected(_) { return }
