@@ -1,13 +1,4 @@
-const frictionless = Rider {
-  mass: 80.0,
-  drag_area: 0.0,
-  air_density: 1.2,
-  rolling_resistance: 0.0,
-  max_force: 400.0,
-  height: 1.0,
-}
-
-const pursuiter = Rider { ..frictionless, drag_area: 0.2, rolling_resistance: 0.002 }
+import ./plans { frictionless, pursuiter }
 
 type StepSeconds = F64 where 0.0 <= it <= 10.0
 type RidingSpeed = F64 where 0.0 <= it <= 100.0

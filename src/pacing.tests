@@ -1,5 +1,5 @@
 import ./motion { Rider }
-import ./plans { pursuit, pursuiter }
+import ./plans { CoarseStep, Percent, pursuit, pursuiter }
 import ./ride { simulate_ride }
 import ./schedule { Stage }
 import ./track { Track }
@@ -66,12 +66,9 @@ fn is_met_from_the_gun(plan: Plan, watts: [F64], goal: Target, size: StepSize) -
   run.crossings.size >= goal.lap and run.crossings[goal.lap - 1] <= goal.time
 }
 
-type Percent = Int where 0 <= it <= 100
-
 // One lap's `?` and target, with perhaps a given power before the `?`, and another after it.
 data Leg { pace: Percent, before: Percent?, after: Percent? }
 type Legs = List<Leg> where 1 <= it.size <= 4
-type CoarseStep = StepSize where it >= 0.2
 
 fn request_for(legs: Legs, rider: Rider, track: Track) -> Request {
   var stages = List<Stage>(), targets = List<Target>(), start: RaceTime = 0

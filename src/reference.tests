@@ -3,7 +3,7 @@
 
 import ./cornering { Height }
 import ./motion { Rider }
-import ./plans { pursuit, seconds }
+import ./plans { Percent, pursuit, seconds }
 import ./ride { Plan, simulate_ride }
 import ./schedule { Stage, StepSize }
 import ./track { BendLength, Meters, Track }
@@ -117,8 +117,6 @@ test "a rider who is held to the maximum force in the bends matches the model" {
   expect run.crossings.size == 3 and expected.size == 3
   for i, time in run.crossings { expect seconds(time).is_near(expected[i], 0.001) }
 }
-
-type Percent = Int where 0 <= it <= 100
 
 fn between(low: F64, high: F64, percent: Percent) -> F64 {
   low + (high - low) * F64(percent) / 100.0

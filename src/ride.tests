@@ -1,8 +1,8 @@
-import ./plans { pursuit, pursuiter, seconds }
+import ./plans { CoarseStep, frictionless, pursuit, pursuiter, seconds }
 import ./schedule { Stage }
 
 // With no height, bends are the same as straights, and these rides have exact answers.
-const frictionless = Rider { ..pursuiter, drag_area: 0.0, rolling_resistance: 0.0, height: 0.0 }
+const ideal_rider = Rider { ..frictionless, height: 0.0 }
 
 fn stall_of(run: Run) -> Stall { run.stall else panic("the rider should have stalled") }
 
@@ -13,7 +13,7 @@ fn finish_of(plan: Plan) -> F64 {
 }
 
 test "crossings between steps are exact under a steady force" {
-  plan = pursuit(100_000.0, [], Rider { ..frictionless, max_force: 80.0 })
+  plan = pursuit(100_000.0, [], Rider { ..ideal_rider, max_force: 80.0 })
   run = simulate_ride(plan, each(0.01, 0.7, 10), each(Steps.all))
   expect run.crossings.size == 16
   for i, time in run.crossings {
@@ -24,13 +24,13 @@ test "crossings between steps are exact under a steady force" {
 test "a start at full force and then at full power matches the exact answer" {
   // 400 N gives way to 800 W at 2 m/s, after 0.4 s and 0.4 m. From there v³ grows by 3P/m a meter.
   speed = (8.0 + 30.0 * 3999.6).cbrt()
-  expect finish_of(pursuit(800.0, [], frictionless))
+  expect finish_of(pursuit(800.0, [], ideal_rider))
     .is_near(0.4 + (speed * speed - 4.0) / 20.0, 1e-5)
 }
 
 test "a steady force against drag matches the exact answer" {
   // The distance is (m/c) ln cosh(t √(Fc) / m).
-  plan = pursuit(100_000.0, [], Rider { ..frictionless, drag_area: 0.2, max_force: 30.0 })
+  plan = pursuit(100_000.0, [], Rider { ..ideal_rider, drag_area: 0.2, max_force: 30.0 })
   exact = (4000.0 * 0.12 / 80.0).exp().acosh() * 80.0 / (30.0 * 0.12).sqrt()
   expect finish_of(plan).is_near(exact, 1e-5)
 }
@@ -50,7 +50,7 @@ test "a late start only delays the ride" {
 
 // This reaches 10 m/s in 10 s and 50 m. It then loses 1 m/s each second, over 49.5 m.
 fn coasting_plan() -> Plan {
-  rider = Rider { ..frictionless, rolling_resistance: 1.0 / 9.80665, max_force: 160.0 }
+  rider = Rider { ..ideal_rider, rolling_resistance: 1.0 / 9.80665, max_force: 160.0 }
   Plan {
     ..pursuit(100_000.0, [Stage { from: 10, watts: 0.0 }], rider),
     track: Track { straight: 1000, bend: 75 },
@@ -79,12 +79,12 @@ test "power that comes after a stall doesn't rescue the ride" {
 
 test "a rider who is still below 1 m/s after 10 s never got going" {
   // These accelerate at 0.099 and 0.101 m/s².
-  weak = pursuit(500.0, [], Rider { ..frictionless, max_force: 7.92 })
+  weak = pursuit(500.0, [], Rider { ..ideal_rider, max_force: 7.92 })
   stall = stall_of(simulate_ride(weak, each(0.01, 0.7), :whole))
   expect stall.cause == :never_got_going and stall.time == 10
   expect stall.meters.is_near(4.95, 1e-8)
 
-  just_enough = pursuit(500.0, [], Rider { ..frictionless, max_force: 8.08 })
+  just_enough = pursuit(500.0, [], Rider { ..ideal_rider, max_force: 8.08 })
   expect simulate_ride(just_enough, 0.7, :whole).stall is none
 }
 
@@ -109,27 +109,27 @@ test "a rider is under way as soon as they reach 1 m/s, and not before" {
 
 test "a rider who holds exactly 1 m/s is under way, and hasn't stalled" {
   // 80 N for a second gives exactly 1 m/s, in steps that floats hold exactly.
-  rider = Rider { ..frictionless, max_force: 80.0 }
+  rider = Rider { ..ideal_rider, max_force: 80.0 }
   plan = Plan { ..pursuit(100_000.0, [Stage { from: 1, watts: 0.0 }], rider), distance: 20 }
   expect simulate_ride(plan, 0.5, each(Steps.all)) == Run { crossings: [20.5], stall: none }
 }
 
 test "reaching 1 m/s at exactly 10 s is in time" {
-  plan = pursuit(500.0, [], Rider { ..frictionless, max_force: 8.0 })
+  plan = pursuit(500.0, [], Rider { ..ideal_rider, max_force: 8.0 })
   expect simulate_ride(Plan { ..plan, distance: 20 }, 10, :whole)
     == Run { crossings: [20], stall: none }
 }
 
 test "a rider who reaches the finish at the very moment of a stall has finished" {
   // At 1/16 m/s², the rider has covered exactly 3.125 m when the 10 s run out.
-  plan = pursuit(500.0, [], Rider { ..frictionless, max_force: 5.0 })
+  plan = pursuit(500.0, [], Rider { ..ideal_rider, max_force: 5.0 })
   expect simulate_ride(Plan { ..plan, distance: 3.125 }, 0.5, :whole)
     == Run { crossings: [10], stall: none }
   expect simulate_ride(Plan { ..plan, distance: 3.126 }, 0.5, :whole).stall is not none
 }
 
 test "in a bend, a step is split where the wheels become fast enough for full power" {
-  rider = Rider { ..frictionless, max_force: 30.0, height: 1.0 }
+  rider = Rider { ..frictionless, max_force: 30.0 }
   course: List<Stretch> = [Stretch { place: :first_bend, end: 1000.0, ends_lap: true }]
   var ride = Ride { rider, radius: 23.0, course }
   ride.advance_to(10.0, 500.0)
@@ -161,7 +161,6 @@ test "steps are halved even where every stage is shorter than half a step" {
 }
 
 type ShortDistance = Distance where it <= 1000
-type CoarseStep = StepSize where it >= 0.1
 
 test "any ride either completes every lap, or stalls in the lap after its last crossing" (
   track: Track,
@@ -216,12 +215,12 @@ test "a run that's paused and resumed ends each lap at the same nanosecond" {
 
 // Rounding can leave the last hair of the lap to the step that begins at the deadline.
 test "a lap that ends just as a step does is in time" {
-  plan = Plan { ..pursuit(100_000.0, [], Rider { ..frictionless, max_force: 80.0 }), distance: 200 }
+  plan = Plan { ..pursuit(100_000.0, [], Rider { ..ideal_rider, max_force: 80.0 }), distance: 200 }
   expect Progress.at_gun(plan).ends_lap_by(1, 20, plan.schedule, each(0.01, 0.02, 0.1, 0.2, 0.5))
 }
 
 test "splits between steps are exact under a steady force, however many fall in one step" {
-  plan = pursuit(100_000.0, [], Rider { ..frictionless, max_force: 80.0 })
+  plan = pursuit(100_000.0, [], Rider { ..ideal_rider, max_force: 80.0 })
   (length, count): (SplitLength, Int) = each((1, 4000), (62.5, 64), (333.333, 13), (100_000, 1))
   run = simulate_ride(plan, each(0.01, 0.7, 10), each(Steps.all), length)
   expect run.splits.size == count
@@ -237,7 +236,7 @@ test "when a stall and a split fall in one step, the split is timed only if it c
 }
 
 test "a split that ends at the very moment of a stall is timed" {
-  plan = pursuit(500.0, [], Rider { ..frictionless, max_force: 5.0 })
+  plan = pursuit(500.0, [], Rider { ..ideal_rider, max_force: 5.0 })
   expect simulate_ride(plan, 0.5, :whole, 3.125).splits == [10]
   expect simulate_ride(plan, 0.5, :whole, 3.126).splits.is_empty()
 }
