@@ -1,21 +1,38 @@
 // These tests run the real main on a simulated machine.
 import server/scenarios { CommandResult, run_command }
 
-const figures = """
-  distance_m 600
-  straight_m 52.7
-  bend_m 72.3
-  mass_kg 82
-  drag_area_m2 0.19
-  rolling_resistance 0.002
-  max_force_n 450
-  air_density_kg_m3 1.2  # at sea level
-  center_of_mass_m 1
-  """
-
-const steady = figures + "\npower 0 1000\npower 12 490\n"
 const example: [u8] = embed "../examples/4km.plan"
 const targets_example: [u8] = embed "../examples/targets.plan"
+
+const steady = race("600", "power 0 1000; power 12 490")
+
+// Writes out a plan, with the figures of examples/4km.plan apart from those that are named. The
+// schedule has "; " between its lines, and the first of them is line 10.
+fn race(
+  distance_m: Str,
+  schedule: Str,
+  straight_m: Str = "52.7",
+  bend_m: Str = "72.3",
+  mass_kg: Str = "82",
+  drag_area_m2: Str = "0.19",
+  rolling_resistance: Str = "0.002",
+  max_force_n: Str = "450",
+  center_of_mass_m: Str = "1",
+) -> Text {
+  """
+    distance_m {distance_m}
+    straight_m {straight_m}
+    bend_m {bend_m}
+    mass_kg {mass_kg}
+    drag_area_m2 {drag_area_m2}
+    rolling_resistance {rolling_resistance}
+    max_force_n {max_force_n}
+    air_density_kg_m3 1.2  # at sea level
+    center_of_mass_m {center_of_mass_m}
+    {schedule.replace("; ", "\n")}
+
+    """
+}
 
 fn with_tool(scene: fn()) {
   files: [(Str, [u8])] = [("steady.plan", steady)]
@@ -41,13 +58,13 @@ test "a finished ride prints its laps, from a file or standard input" with scena
 
 test "a stall is reported with its place, and no finishing time" with scenarios {
   with_tool(() => {
-    expect run_command("-", input: "{figures}\npower 0 0") == CommandResult {
+    expect run_command("-", input: race("600", "power 0 0")) == CommandResult {
       exit_code: 1,
       stdout: "Stalled in the home straight of lap 1, 0.0 m from the start, at 0:10.000.\n"
         + "The rider didn't reach 1 m/s within 10 s. There is no finishing time.\n",
     }
 
-    coasted = run_command("-", input: "{figures}\npower 0 200\npower 5 0")
+    coasted = run_command("-", input: race("600", "power 0 200; power 5 0"))
     expect coasted.exit_code == 1 and coasted.stderr == ""
     expect coasted.stdout.contains("Stalled in the first bend of lap 2, ")
     expect not coasted.stdout.contains("Finished")
@@ -56,7 +73,7 @@ test "a stall is reported with its place, and no finishing time" with scenarios 
 
 test "a rider who only just gets under way stalls on slowing down" with scenarios {
   with_tool(() => {
-    expect run_command("-", input: "{figures}\npower 0 70\npower 1 0") == CommandResult {
+    expect run_command("-", input: race("600", "power 0 70; power 1 0")) == CommandResult {
       exit_code: 1,
       stdout: "Stalled in the home straight of lap 1, 15.9 m from the start, at 0:14.230.\n"
         + "The rider slowed to below 1 m/s. There is no finishing time.\n",
@@ -67,11 +84,14 @@ test "a rider who only just gets under way stalls on slowing down" with scenario
 // This rider is a hair under 1 m/s at 10 s.
 test "the two runs decide a stall, and a smaller step narrows their margin" with scenarios {
   with_tool(() => {
-    plan = race("250", "power 0 12.5")
-      .replace("mass_kg 82", "mass_kg 75")
-      .replace("0.19", "0.2")
-      .replace("0.002", "0.015")
-      .replace("450", "334")
+    plan = race(
+      "250",
+      "power 0 12.5",
+      mass_kg: "75",
+      drag_area_m2: "0.2",
+      rolling_resistance: "0.015",
+      max_force_n: "334",
+    )
     expect run_command("-", input: plan) == CommandResult {
       exit_code: 1,
       stdout: "Stalled in the home straight of lap 1, 7.9 m from the start, at 0:10.000.\n"
@@ -94,7 +114,7 @@ test "a stall names the part of the track that its distance lies in" with scenar
       ("10", "home straight of lap 2", 250.0, 276.35),
     )
 
-    report = run_command("-", input: "{figures}\npower 0 70\npower {effort} 0").stdout
+    report = run_command("-", input: race("600", "power 0 70; power {effort} 0")).stdout
     rest = report.cut_text("Stalled in the {place}, ").1 else panic("it says: {report}")
     expect rest.cut(' ').0.to_float() is some(meters) and from < meters < to
   })
@@ -159,17 +179,14 @@ test "bytes that aren't UTF-8 pass in a comment, and are refused anywhere else" 
   })
 }
 
-fn standing_start(meters: Str, drag_area: Str) -> Text {
-  figures
-      .replace("distance_m 600", "distance_m {meters}")
-      .replace("drag_area_m2 0.19", "drag_area_m2 {drag_area}")
-      .replace("max_force_n 450", "max_force_n 200")
-    + "\npower 0 1500"
+// This rider is held to the maximum force for the first 3 s or more.
+fn standing_start(distance_m: Str, drag_area_m2: Str) -> Text {
+  race(distance_m, "power 0 1500", drag_area_m2: drag_area_m2, max_force_n: "200")
 }
 
 test "a step that's longer than the whole start doesn't pass as exact" with scenarios {
   with_tool(() => {
-    plan = standing_start(each("2", "10"), each("0.19", "10"))
+    plan = standing_start(each("2", "10"), drag_area_m2: each("0.19", "10"))
     expect run_command("- --step 10 --tolerance 0", input: plan).exit_code == 3
   })
 }
@@ -177,7 +194,7 @@ test "a step that's longer than the whole start doesn't pass as exact" with scen
 // Full power takes over after about 3.1 s, which is where the step is halved.
 test "a step is really halved when full power takes over in its middle" with scenarios {
   with_tool(() => {
-    plan = standing_start("25", "0.19")
+    plan = standing_start("25", drag_area_m2: "0.19")
     expect run_command("-", input: plan).stdout.ends_with("Finished 25 m in 0:04.600\n")
     expect run_command("- --step 6.2", input: plan).exit_code == 3
   })
@@ -186,7 +203,7 @@ test "a step is really halved when full power takes over in its middle" with sce
 // The two runs agree on every lap time here, and only the stall moves by more than 1 ms.
 test "a rider who stalls in a rejected run is told so, and where" with scenarios {
   with_tool(() => {
-    coasting = example.replace("220       520", "60 0")
+    coasting = race("4000", "power 0 1000; power 12 490; power 60 0")
     rejected = run_command("- --step 0.25", input: coasting)
     expect rejected.exit_code == 3 and rejected.stdout == ""
     expect rejected.stderr.contains("stalled in the second bend of lap 8, 1926.3 m from the start")
@@ -198,7 +215,7 @@ test "a rider who stalls in a rejected run is told so, and where" with scenarios
 test "a failed start that's rejected for its place isn't given the same place twice"
     with scenarios {
   with_tool(() => {
-    rejected = run_command("- --step 2", input: "{figures}\npower 0 2.1")
+    rejected = run_command("- --step 2", input: race("600", "power 0 2.1"))
     expect rejected.exit_code == 3
     (whole, some(halved)) =
       rejected.stderr.cut_text(", but with the step halved ") else panic("it compares the runs")
@@ -206,13 +223,9 @@ test "a failed start that's rejected for its place isn't given the same place tw
   })
 }
 
-fn race(meters: Str, lines: Str) -> Text {
-  "{figures.replace("distance_m 600", "distance_m {meters}")}\n{lines.replace("; ", "\n")}\n"
-}
-
 // The shortest lap and the highest center of mass that a plan may have.
-fn tightest_race(meters: Str, lines: Str) -> Text {
-  race(meters, lines).replace("52.7", "0").replace("72.3", "20").replace("mass_m 1", "mass_m 2")
+fn tightest_race(distance_m: Str, schedule: Str) -> Text {
+  race(distance_m, schedule, straight_m: "0", bend_m: "20", center_of_mass_m: "2")
 }
 
 test "on the tightest track, the times are those of README.md's equations" with scenarios {
@@ -402,8 +415,11 @@ test "a stall on a power that was found for an earlier target names that power" 
       "the rider was then on 0.0 W, found for the target on line 12",
     ])
 
-    creeping = race("4000", "power 0 1000; power 5 ?; target 1 0:40; power 4:00 ?; target 16 9:00")
-      .replace("0.002", "0.015")
+    creeping = race(
+      "4000",
+      "power 0 1000; power 5 ?; target 1 0:40; power 4:00 ?; target 16 9:00",
+      rolling_resistance: "0.015",
+    )
     expect run_command("-", input: creeping) == out_of_reach([
       "line 14: out of reach: the rider stalled in the first bend of lap 2, 282.9 m from the start, at 0:56.612, before this target's ? began",
       "the rider was then on 4.1 W, found for the target on line 12",
@@ -449,19 +465,15 @@ data PowerLine { from: Instant, target_line: Int? }
 
 // On these short, rough laps, a rider who eases off stalls within a spell or two.
 fn plan_of(spells: [Spell]) -> (Text, List<PowerLine>) {
-  var plan = figures
-    .replace("600", "2000")
-    .replace("52.7", "0")
-    .replace("72.3", "20")
-    .replace("0.002", "0.05")
+  var plan = race("2000", "", straight_m: "0", bend_m: "20", rolling_resistance: "0.05")
   var lines = List<PowerLine>(), seconds = 0, lap = 0
   for spell in spells {
     var line = PowerLine { from: Instant.units(seconds * 1_000_000_000), target_line: none }
-    plan.add("\npower {seconds} {spell.effort.watts}")
+    plan.add("power {seconds} {spell.effort.watts}\n")
     seconds += spell.tens * 10
     if spell.effort.laps > 0 {
       lap += spell.effort.laps
-      plan.add("\ntarget {lap} {seconds}")
+      plan.add("target {lap} {seconds}\n")
       line.target_line = plan.lines().size
     }
 
@@ -634,9 +646,7 @@ test "half laps are timed between the lines" with scenarios {
 
 test "splits needn't be on a lap's line, and work with targets" with scenarios {
   with_tool(() => {
-    plan = race("3000", "power 0 900; power 12 ?; target 8 3:25")
-      .replace("52.7", "85")
-      .replace("72.3", "115")
+    plan = race("3000", "power 0 900; power 12 ?; target 8 3:25", straight_m: "85", bend_m: "115")
     stdout = """
       power 12 397.8  # lap 8 by 3:25.000
 

@@ -10,23 +10,36 @@ expect_exit() {
   [ "$code" = "$expected" ] || { echo "$*: expected exit $expected, got $code: $(cat err)"; exit 1; }
 }
 
-# Prints a plan for this distance, without its schedule.
+# Prints a plan for this distance, without its schedule. A variable with a figure's name changes it.
 figures() {
-  printf 'distance_m %s\nstraight_m 52.7\nbend_m 72.3\nmass_kg 82\n' "$1"
-  printf 'drag_area_m2 0.19\nrolling_resistance 0.002\nmax_force_n 450\n'
+  cat <<END
+distance_m $1
+straight_m ${straight_m:-52.7}
+bend_m ${bend_m:-72.3}
+mass_kg 82
+drag_area_m2 0.19
+rolling_resistance 0.002
+max_force_n ${max_force_n:-450}
+END
 }
 
-{ figures 4000; printf 'power 0 1000\npower 12 490\npower 220 520\n'; } > pursuit.plan
+# Prints a 4 km plan that ends with this power line.
+pursuit() {
+  figures 4000
+  printf 'power 0 1000\npower 12 490\n%s\n' "$1"
+}
+
+pursuit 'power 220 520' > pursuit.plan
 expect_exit 0 pursuit.plan
 grep -qx 'Finished 4000 m in 4:11.545' out
 expect_exit 3 pursuit.plan --step 1
 [ ! -s out ]
 expect_exit 2 missing.plan
 
-sed 's/220 520/60 0/' pursuit.plan | expect_exit 1 -
+pursuit 'power 60 0' | expect_exit 1 -
 grep -qx 'Stalled in the second bend of lap 8, 1926.3 m from the start, at 4:25.784.' out
 
-sed 's/max_force_n 450/max_force_n 30/' pursuit.plan | expect_exit 0 -
+(max_force_n=30; pursuit 'power 220 520') | expect_exit 0 -
 grep -qx 'Finished 4000 m in 4:40.127' out
 
 # The longest distance, with a change of power every 0.01 s, must match one steady stage.
@@ -39,7 +52,7 @@ cmp out steady.out
 grep -q '^400  *100000 ' out
 
 # The longest distance on the tightest track, where an error in the lean adds up most.
-{ figures 100000 | sed 's/52.7/0/; s/72.3/20/'; printf 'center_of_mass_m 2\npower 0 50\n'; } | expect_exit 0 -
+(straight_m=0 bend_m=20; figures 100000; printf 'center_of_mass_m 2\npower 0 50\n') | expect_exit 0 -
 grep -qx 'Finished 100000 m in 201:41.031' out
 
 { figures 1000; printf 'power 0 1000\npower 12 ?\ntarget 4 0:40\n'; } | expect_exit 4 -
