@@ -62,6 +62,29 @@ test "a finished ride prints its laps, from a file or standard input" with scena
   })
 }
 
+test "a plan may have its figures among its power lines, and mixed line ends" with scenarios {
+  with_tool(() => {
+    plan = "\u{feff}# Outdoor track, at altitude\r\npower\t0\t850  # the start\r\n\r\n"
+      + "distance_m 1500\r\nstraight_m 66.667\r\nbend_m 100\r\npower 0:14.5 410\r\n"
+      + "mass_kg 68.5\r\ndrag_area_m2 0.21\r\nrolling_resistance 0.003\r\nmax_force_n 380\r\n"
+      + "air_density_kg_m3 0.98\r\ncenter_of_mass_m 0.9\r\n# lift for the finish\rpower 1:20 455"
+    stdout = """
+      Lap  Distance (m)  Lap time (s)   Elapsed
+        1       333.334        24.881  0:24.881
+        2       666.668        21.213  0:46.094
+        3      1000.002        21.406  1:07.500
+        4      1333.336        21.360  1:28.860
+        5          1500        10.475  1:39.335
+
+      Finished 1500 m in 1:39.335
+
+      """
+
+    scenarios.write_file("race.plan", plan)
+    expect run_command("race.plan") == CommandResult { stdout }
+  })
+}
+
 test "on the tightest track, the times are those of README.md's equations" with scenarios {
   with_tool(() => {
     expect run_command("-", input: tightest_race("4000", "power 0 37")).stdout
@@ -116,6 +139,24 @@ test "bad input is refused" with scenarios {
       refused = run_command("steady.plan {options}")
       expect refused.exit_code == 2 and refused.stdout == ""
     }
+  })
+}
+
+test "a ? with no target is reported before a figure that's out of range" with scenarios {
+  with_tool(() => {
+    expect run_command("-", input: race("1000", "power 0 1000; power 12 ?", mass_kg: "5"))
+      == CommandResult {
+        exit_code: 2,
+        stderr: "pursuit: line 11: this ? needs a target line after it\n",
+      }
+  })
+}
+
+test "a last lap of 1 mm can have a target, and the lap after it can't" with scenarios {
+  with_tool(() => {
+    plan = race("1000.001", "power 0 ?; target 5 1:10; power 1:10 ?; target 6 1:30")
+    expect run_command("-", input: plan)
+      == CommandResult { exit_code: 2, stderr: "pursuit: line 13: the race ends with lap 5\n" }
   })
 }
 

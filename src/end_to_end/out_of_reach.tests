@@ -36,6 +36,16 @@ test "a stall after a target that's out of reach is still placed" with scenarios
   })
 }
 
+test "a stall on a later power that the coach gave gets a second line" with scenarios {
+  with_tool(() => {
+    plan = race("4000", "power 0 ?; target 1 0:10; power 20 0")
+    expect run_command("-", input: plan) == out_of_reach([
+      "line 11: out of reach: at 3000 W the rider ends lap 1 at 0:13.694",
+      "the rider then stalled in the first bend of lap 8, 1838.2 m from the start, at 4:03.972",
+    ])
+  })
+}
+
 test "a stall on a power that was found for an earlier target names that power" with scenarios {
   with_tool(() => {
     coasting = race("4000", "power 0 1000; power 12 ?; target 1 0:25; power 4:00 ?; target 16 9:00")

@@ -154,6 +154,51 @@ test "a rider who stalls in the first lap gets the splits that were reached" wit
   })
 }
 
+test "a rider who never gets going still gets the splits that were reached" with scenarios {
+  with_tool(() => {
+    plan = race("250", "power 0 300", max_force_n: "9")
+    stdout = """
+      Split  Distance (m)  Split time (s)   Elapsed
+          1             2           6.664  0:06.664
+          2             4           2.765  0:09.429
+
+      Stalled in the home straight of lap 1, 4.5 m from the start, at 0:10.000.
+      The rider didn't reach 1 m/s within 10 s. There is no finishing time.
+
+      """
+
+    expect run_command("- --splits 2", input: plan) == CommandResult { exit_code: 1, stdout }
+  })
+}
+
+test "a report gives the powers, the laps, the splits and then the stall" with scenarios {
+  with_tool(() => {
+    plan = race("2000", "power 0 900; power 10 ?; target 2 0:38; power 40 0")
+    stdout = """
+      power 10 411.2  # lap 2 by 0:38.000
+
+      Lap  Distance (m)  Lap time (s)   Elapsed
+        1           250        21.084  0:21.084
+        2           500        16.916  0:38.000
+        3           750        19.428  0:57.428
+        4          1000        28.957  1:26.385
+        5          1250        46.119  2:12.504
+        6          1500        98.823  3:51.327
+
+      Split  Distance (m)  Split time (s)   Elapsed
+          1           400          31.326  0:31.326
+          2           800          30.984  1:02.310
+          3          1200          58.881  2:01.191
+
+      Stalled in the home straight of lap 7, 1512.6 m from the start, at 4:02.619.
+      The rider slowed to below 1 m/s. There is no finishing time.
+
+      """
+
+    expect run_command("- --splits 400", input: plan) == CommandResult { exit_code: 1, stdout }
+  })
+}
+
 test "a rider who stalls before the first split gets no table of splits" with scenarios {
   with_tool(() => {
     plan = race("1000", "power 0 1000; power 5 0")
@@ -213,5 +258,15 @@ test "a target that's out of reach gets no splits" with scenarios {
   with_tool(() => {
     plan = race("1000", "power 0 1000; power 12 ?; target 4 0:40")
     expect run_command("- --splits 125", input: plan) == run_command("-", input: plan)
+  })
+}
+
+test "a rejection over a split comes before a target that's out of reach" with scenarios {
+  with_tool(() => {
+    plan = race("200", "power 0 400; power 15 ?; target 1 0:16")
+    expect run_command("- --step 0.2", input: plan).exit_code == 4
+    rejected = run_command("- --step 0.2 --splits 1", input: plan)
+    expect rejected.exit_code == 3 and rejected.stdout == ""
+    expect rejected.stderr.contains("halving the step moved the time for split 1 by")
   })
 }

@@ -69,6 +69,17 @@ test "a rider who stalls in a rejected run is told so, and where" with scenarios
   })
 }
 
+test "with no tolerance at all, a stalled ride is rejected and its stall is placed" with scenarios {
+  with_tool(() => {
+    rejected = run_command("- --tolerance 0", input: race("1000", "power 0 1000; power 5 0"))
+    expect rejected.exit_code == 3 and rejected.stdout == ""
+    expect rejected.stderr.contains(
+      "the tolerance is 0 s. With the step halved, the rider stalled in the first bend of lap 4, "
+        + "790.3 m from the start, at 3:09.547"
+    )
+  })
+}
+
 // The runs put this start between 5 and 10 cm apart.
 test "a failed start that's rejected for its place isn't given the same place twice"
     with scenarios {
