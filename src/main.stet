@@ -7,7 +7,7 @@ import ./report
 import ./ride { Instant, Run }
 import ./schedule { StepSize }
 import ./track { SplitLength }
-import ./verdict { Tolerance, Verdict }
+import ./verdict { Tolerance }
 
 const exit_finished: u8 = 0
 const exit_stalled: u8 = 1
@@ -52,16 +52,18 @@ fn main() -> u8 {
   claim never uses Stdout except [Console.print, cli.read, cli.report]
   claim before Console.print(text) {
     last pacing.find_powers returned paced
-      and last verdict.assess returned found
+      and last verdict.assess returned :accepted(run)
       and last cli.read<Options> returned options
-      and is_report_on(text, paced, options.splits, found)
+      and is_report_on(text, paced, options.splits, run)
   }
 
   claim (result == 0 or result == 1) == (Console.print called)
 
   // These are the exit codes in README.md.
-  claim (result == 0) == (result != 4 and verdict.assess returned :finished(_, _))
-  claim (result == 1) == (result != 4 and verdict.assess returned :stalled(_, _, _))
+  claim (result == 0)
+    == (result != 4 and verdict.assess returned :accepted(Run { stall: none, .. }))
+  claim (result == 1)
+    == (result != 4 and verdict.assess returned :accepted(Run { stall: some(_), .. }))
   claim (result == 2) == not (verdict.assess called)
   claim (result == 3) == (verdict.assess returned :rejected(_))
   claim (result == 4)
@@ -80,8 +82,7 @@ fn main() -> u8 {
 
   paced = pacing.find_powers(request, options.step)
   run = match verdict.assess(paced.plan, options.step, options.tolerance, options.splits) {
-    :finished(crossings, splits) => Run { crossings, splits, stall: none }
-    :stalled(crossings, splits, stall) => Run { crossings, splits, stall }
+    :accepted(halved) => halved
     :rejected(why) => return complain(exit_unreliable, report.rejection(why, options.tolerance))
   }
 
@@ -98,16 +99,10 @@ fn main() -> u8 {
     panic("the whole run should meet each target that its trial met")
   }
 
-  powers = report.powers(paced.found)
   lap_ends = paced.plan.track.lap_ends(paced.plan.distance)
   split_ends = track.split_ends(options.splits, paced.plan.distance)
-  if run.stall is some(stall) {
-    Console.print(powers + report.stall(lap_ends, run.crossings, stall, split_ends, run.splits))
-    exit_stalled
-  } else {
-    Console.print(powers + report.finish(lap_ends, run.crossings, split_ends, run.splits))
-    exit_finished
-  }
+  Console.print(report.powers(paced.found) + report.results(run, lap_ends, split_ends))
+  if run.stall is none { exit_finished } else { exit_stalled }
 }
 
 fn complain(code: u8, message: Str) -> u8 {
@@ -115,17 +110,11 @@ fn complain(code: u8, message: Str) -> u8 {
 }
 
 // The report gives the powers, the laps and the splits, and those laps meet the powers' targets.
-spec fn is_report_on(text: Str, paced: Pacing, length: SplitLength?, found: Verdict) -> Bool {
+spec fn is_report_on(text: Str, paced: Pacing, length: SplitLength?, run: Run) -> Bool {
   lap_ends = paced.plan.track.lap_ends(paced.plan.distance)
   split_ends = track.split_ends(length, paced.plan.distance)
-  powers = report.powers(paced.found)
-  match found {
-    :finished(crossings, splits) => meets_targets(crossings, paced)
-      and text == powers + report.finish(lap_ends, crossings, split_ends, splits)
-    :stalled(crossings, splits, stall) => meets_targets(crossings, paced)
-      and text == powers + report.stall(lap_ends, crossings, stall, split_ends, splits)
-    :rejected(_) => false
-  }
+  meets_targets(run.crossings, paced)
+    and text == report.powers(paced.found) + report.results(run, lap_ends, split_ends)
 }
 
 spec fn meets_targets(crossings: [Instant], paced: Pacing) -> Bool {

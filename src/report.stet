@@ -32,34 +32,40 @@ pub fn timings(crossings: [Instant]) -> List<Timing> {
   done
 }
 
-pub fn finish(
-  lap_ends: [Meters],
-  crossings: [Instant],
-  split_ends: [Meters] = [],
-  splits: [Instant] = [],
-) -> Text {
-  require crossings.size == lap_ends.size, crossings.size > 0, splits.size == split_ends.size
+// The tables of laps and splits, and then how the ride ended.
+pub fn results(run: Run, lap_ends: [Meters], split_ends: [Meters]) -> Text {
+  require run.stall is not none
+    or (run.crossings.size == lap_ends.size and run.splits.size == split_ends.size)
 
-  last = crossings.size - 1
-  time = clock(milliseconds(crossings[last]))
-  tables = time_table("Lap", lap_ends, crossings) + time_table("Split", split_ends, splits)
-  "{tables}Finished {meters(lap_ends[last])} m in {time}"
+  // A rider who stalls gets that stall in place of a finishing time.
+  claim (finish_line called) == (run.stall is none)
+  claim if run.stall is some(stall) {
+    last stall_lines(lap, given) returned lines
+      and lap == run.crossings.size + 1
+      and identical(given, stall)
+      and result.ends_with(lines)
+  }
+
+  tables = time_table("Lap", lap_ends, run.crossings) + time_table("Split", split_ends, run.splits)
+  if run.stall is some(stall) {
+    tables + stall_lines(run.crossings.size + 1, stall)
+  } else {
+    last = lap_ends.size - 1
+    tables + finish_line(lap_ends[last], run.crossings[last])
+  }
 }
 
-pub fn stall(
-  lap_ends: [Meters],
-  crossings: [Instant],
-  found: Stall,
-  split_ends: [Meters] = [],
-  splits: [Instant] = [],
-) -> Text {
-  tables = time_table("Lap", lap_ends, crossings) + time_table("Split", split_ends, splits)
-  cause = match found.cause {
+fn finish_line(distance: Meters, time: Instant) -> Text {
+  "Finished {meters(distance)} m in {clock(milliseconds(time))}"
+}
+
+fn stall_lines(lap: Int, stall: Stall) -> Text {
+  cause = match stall.cause {
     :slowed => "The rider slowed to below {stall_speed} m/s."
     :never_got_going => "The rider didn't reach {stall_speed} m/s within {start_allowance} s."
   }
 
-  "{tables}Stalled {stall_location(crossings.size + 1, found, decimals: 1)}.\n{cause} There is no finishing time."
+  "Stalled {stall_location(lap, stall, decimals: 1)}.\n{cause} There is no finishing time."
 }
 
 pub fn rejection(disagreement: Disagreement, tolerance: Tolerance) -> Text {

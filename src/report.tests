@@ -10,7 +10,8 @@ expect clock(milliseconds(59.999499999)) == "0:59.999"
 expect clock(3_605_007) == "60:05.007"
 
 test "lap times add up, even where each would round down alone" {
-  expect finish([250, 500, 612.5], [20.0004, 40.0008, 60.0012]) == """
+  run = Run { crossings: [20.0004, 40.0008, 60.0012], stall: none }
+  expect results(run, [250, 500, 612.5], []) == """
     Lap  Distance (m)  Lap time (s)   Elapsed
       1           250        20.000  0:20.000
       2           500        20.001  0:40.001
@@ -21,7 +22,7 @@ test "lap times add up, even where each would round down alone" {
 }
 
 test "a stall report has the completed laps, and says where it happened" {
-  expect stall([250, 500], [30], in_a_bend) == """
+  expect results(Run { crossings: [30], stall: in_a_bend }, [250, 500], []) == """
     Lap  Distance (m)  Lap time (s)   Elapsed
       1           250        30.000  0:30.000
 
@@ -166,12 +167,16 @@ fn printed_milliseconds(time: Str) -> Int {
 
 fn number(digits: Str) -> Int { digits.to_int() else panic("it's a number") }
 
+fn laps_of_250_m(count: Size) -> List<Meters> {
+  List.filled_by(count, i => Meters.units((i + 1) * 250_000))
+}
+
 test "the printed lap times add up to each printed elapsed time, and to the finishing time" (
   first: Instant,
   others: List<Instant>,
 ) {
   crossings = (others + [first]).sorted()
-  lines = finish(List.filled_by(crossings.size, i => Meters.units((i + 1) * 250_000)), crossings)
+  lines = results(Run { crossings, stall: none }, laps_of_250_m(crossings.size), [])
   rows = lines.lines()
   expect rows.size == crossings.size + 3
 
@@ -191,10 +196,9 @@ test "the printed lap times add up to each printed elapsed time, and to the fini
 
 // All that the coach is told about these two runs, on a course of 250 m laps.
 fn told(whole: Run, halved: Run, tolerance: Tolerance) -> Text {
-  lap_ends = List.filled_by(halved.crossings.size + 1, i => Meters.units((i + 1) * 250_000))
+  laps_begun = halved.crossings.size + if halved.stall is none { 0 } else { 1 }
   match judge(whole, halved, tolerance) {
-    :finished(crossings, _) => finish(lap_ends[..crossings.size], crossings)
-    :stalled(crossings, _, found) => stall(lap_ends, crossings, found)
+    :accepted(run) => results(run, laps_of_250_m(laps_begun), [])
     :rejected(why) => rejection(why, tolerance)
   }
 }

@@ -6,10 +6,8 @@ import ./track { SplitLength }
 
 pub type Tolerance = Interval where it >= 0
 
-pub type Verdict =
-  | finished(crossings: List<Instant>, splits: List<Instant>)
-  | stalled(crossings: List<Instant>, splits: List<Instant>, stall: Stall)
-  | rejected(Disagreement)
+// An accepted run may have ended at the finish or in a stall.
+pub type Verdict = accepted(Run) | rejected(Disagreement)
 
 pub type Disagreement =
   | endings(whole: Run, halved: Run)
@@ -41,14 +39,15 @@ pub fn assess(
   )
 }
 
-// Gives the halved run's times, which are the more accurate, if the two runs agree.
+// Accepts the halved run, whose times are the more accurate, if the two runs agree.
 pub fn judge(whole: Run, halved: Run, tolerance: Tolerance) -> Verdict {
   claim is_fair(result, whole, halved, tolerance)
 
   // A rider who stalls in either run never gets a finishing time, and one who doesn't is never
   // said to have stalled.
-  claim if result is :finished(_, _) { whole.stall is none and halved.stall is none }
-  claim if result is :stalled(_, _, _) { whole.stall is not none }
+  claim if result is :accepted(run) {
+    (run.stall is none) == (whole.stall is none) and (run.stall is none) == (halved.stall is none)
+  }
 
   // A rejection names the time that moved most, and says truly how far.
   claim if result is :rejected(:times(shift, run)) {
@@ -76,12 +75,13 @@ pub fn judge(whole: Run, halved: Run, tolerance: Tolerance) -> Verdict {
   largest = if (in_splits?.size else 0) > (in_laps?.size else 0) { in_splits } else { in_laps }
   if largest is some(shift) and shift.size > tolerance { return :rejected(:times(shift, halved)) }
 
-  stall = halved.stall else return :finished(halved.crossings, halved.splits)
-  if whole.stall is some(other) and failed_start_moved(other, stall) {
+  if whole.stall is some(first)
+      and halved.stall is some(second)
+      and failed_start_moved(first, second) {
     return :rejected(:endings(whole, halved))
   }
 
-  :stalled(halved.crossings, halved.splits, stall)
+  :accepted(halved)
 }
 
 // A start always fails at the same time, so only its place shows whether the runs agree.
@@ -129,15 +129,7 @@ fn largest_shift(section: Section, first: [Instant], second: [Instant]) -> Shift
 spec fn is_fair(verdict: Verdict, whole: Run, halved: Run, tolerance: Tolerance) -> Bool {
   match verdict {
     :rejected(_) => not runs_agree(whole, halved, tolerance)
-    :finished(crossings, splits) => runs_agree(whole, halved, tolerance)
-      and splits == halved.splits
-      and crossings == halved.crossings
-      and halved.stall is none
-    :stalled(crossings, splits, stall) => runs_agree(whole, halved, tolerance)
-      and splits == halved.splits
-      and crossings == halved.crossings
-      and halved.stall is some(found)
-      and identical(stall, found)
+    :accepted(run) => runs_agree(whole, halved, tolerance) and identical(run, halved)
   }
 }
 

@@ -9,12 +9,12 @@ fn stall_at(crossings: List<Instant>, time: Instant) -> Run {
 }
 
 test "a difference of exactly the tolerance passes, and a nanosecond more doesn't" {
-  expect judge(finish([20, 35]), finish([20, 35.001]), 0.001) == :finished([20, 35.001], [])
+  expect judge(finish([20, 35]), finish([20, 35.001]), 0.001) == :accepted(finish([20, 35.001]))
   halved = finish([20, 35.001000001])
   expect judge(finish([20, 35]), halved, 0.001) == :rejected(
     :times(Shift { section: :lap, number: 2, measure: :duration, size: 0.001000001 }, halved)
   )
-  expect judge(finish([20]), finish([20]), 0) == :finished([20], [])
+  expect judge(finish([20]), finish([20]), 0) == :accepted(finish([20]))
 }
 
 test "a lap time can move too far although neither of its crossings does" {
@@ -38,13 +38,15 @@ test "runs that end differently are rejected, whatever the tolerance" {
 }
 
 test "the time of a stall is held to the tolerance too" {
-  expect judge(stall_at([20], 30), stall_at([20], 30.001), 0.001) is :stalled(_, _, _)
+  expect judge(stall_at([20], 30), stall_at([20], 30.001), 0.001)
+    == :accepted(stall_at([20], 30.001))
   expect judge(stall_at([20], 30), stall_at([20], 30.002), 0.001) is :rejected(:times(_, _))
 }
 
 test "a pursuit passes with a short step, and is rejected with a long one" {
   plan = pursuit(950.0, [Stage { from: 12, watts: 480.0 }])
-  expect assess(plan, 0.01, 0.001) == :finished(simulate_ride(plan, 0.01, :halved).crossings, [])
+  expect assess(plan, 0.01, 0.001)
+    == :accepted(finish(simulate_ride(plan, 0.01, :halved).crossings))
   expect assess(plan, 1, 0.001) is :rejected(:times(_, _))
 }
 
@@ -59,7 +61,9 @@ test "a failed start is rejected if the runs put it in different places" {
 
   plan = pursuit(500.0, [], rider)
   expect assess(plan, 10, 0.001) is :rejected(:endings(_, _))
-  expect assess(plan, 0.01, 0.001) is :stalled(_, _, stall) and stall.meters.is_near(2.1, 0.05)
+  expect assess(plan, 0.01, 0.001) is :accepted(run)
+    and run.stall is some(stall)
+    and stall.meters.is_near(2.1, 0.05)
 }
 
 test "of times that moved equally far, a rejection names the first" {
@@ -73,7 +77,7 @@ fn with_splits(run: Run, splits: List<Instant>) -> Run { Run { ..run, splits } }
 test "splits are held to the tolerance, although the laps agree" {
   whole = with_splits(finish([20]), [8, 14, 20])
   expect judge(whole, with_splits(whole, [8, 14.001, 20]), 0.001)
-    == :finished([20], [8, 14.001, 20])
+    == :accepted(with_splits(finish([20]), [8, 14.001, 20]))
 
   (splits, measure): (List<Instant>, Measure) =
     each(([7.9992, 14.0008, 20], :duration), ([8.0008, 14.0016, 20.0008], :elapsed_time))
@@ -94,5 +98,5 @@ test "where the runs stall on either side of a split, no unchecked time is given
   short = with_splits(stall_at([], 30), [10])
   past = with_splits(short, [10, 29.9999])
   expect judge(short, past, 1000) == :rejected(:unmatched_split(2, past))
-  expect judge(past, short, 0) is :stalled(_, splits, _) and splits == [10]
+  expect judge(past, short, 0) == :accepted(short)
 }
