@@ -77,21 +77,17 @@ fn main() -> u8 {
 
   // A comment may be in any encoding. Anywhere else, a replaced byte is refused as a mistake.
   request = plan_file.parse(contents.utf8_lossy()) catch mistake {
-    return complain(exit_bad_input, mistake.message())
+    return complain(exit_bad_input, [mistake.message()])
   }
 
   paced = pacing.find_powers(request, options.step)
   run = match verdict.assess(paced.plan, options.step, options.tolerance, options.splits) {
     :accepted(halved) => halved
-    :rejected(why) => return complain(exit_unreliable, report.rejection(why, options.tolerance))
+    :rejected(why) => return complain(exit_unreliable, [report.rejection(why, options.tolerance)])
   }
 
-  if paced.out_of_reach is some(target) {
-    for message in report.out_of_reach(target, paced, run) {
-      _ = complain(exit_out_of_reach, message)
-    }
-
-    return exit_out_of_reach
+  if paced.miss(run) is some(miss) {
+    return complain(exit_out_of_reach, report.out_of_reach(miss, run))
   }
 
   // The search only rode parts of the race, so its answer is checked against the whole run.
@@ -105,8 +101,10 @@ fn main() -> u8 {
   if run.stall is none { exit_finished } else { exit_stalled }
 }
 
-fn complain(code: u8, message: Str) -> u8 {
-  io.report(code, "pursuit: {system.unquoted_line(message)}")
+// Prints each message on a line of standard error, and returns the exit code for main to return.
+fn complain(code: u8, messages: [Text]) -> u8 {
+  for message in messages { Log.line("pursuit: {system.unquoted_line(message)}") }
+  code
 }
 
 // The report gives the powers, the laps and the splits, and those laps meet the powers' targets.

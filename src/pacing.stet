@@ -1,7 +1,8 @@
-// Finds powers that meet a coach's target times.
+// Finds powers that meet a coach's target times, and works out how one that's out of reach is
+// missed.
 
 import ./motion { Watts }
-import ./ride { Instant, Plan, Progress }
+import ./ride { Instant, Plan, Progress, Run }
 import ./schedule { RaceTime, Schedule, StepSize }
 
 pub type Tenths = Decimal(1)
@@ -31,10 +32,31 @@ pub data Found { target: Target, from: RaceTime, power: Power }
 // The plan with its final powers. There's one in `found` for each target before `out_of_reach`.
 pub data Pacing { plan: Plan, found: List<Found>, out_of_reach: Target? }
 
-// Returns the power that's ridden up to this time, if it's one that was found.
-pub fn Pacing.found_up_to(self, time: Instant) -> Found? {
-  stage = try @plan.schedule.stages.find_last_where(it => ride.to_instant(it.from) < time)
-  @found.first_where(it => it.target.stage == stage)
+pub data Miss { target: Target, cause: MissCause }
+
+pub type MissCause =
+  | ended_lap_late(crossing: Instant)
+  | stalled_short_of_line
+  // The target's ? hadn't begun. `ridden` is the power up to the stall, unless the coach gave it.
+  | stalled_before_stage(ridden: Found?)
+
+// Returns how this run of the plan missed the target that's out of reach, if there is one.
+pub fn Pacing.miss(self, run: Run) -> Miss? {
+  claim result?.target == @out_of_reach
+
+  target = try @out_of_reach
+  if run.stall is some(stall) {
+    // A stall at the very time that a stage begins is in the stage before.
+    begun = @plan.schedule.stages.count(stage => ride.to_instant(stage.from) < stall.time)
+    if begun <= target.stage {
+      ridden = @found.first_where(found => found.target.stage == begun - 1)
+      return Miss { target, cause: :stalled_before_stage(ridden) }
+    }
+  }
+
+  crossing = run.crossings.get(target.lap - 1)
+    else return Miss { target, cause: :stalled_short_of_line }
+  Miss { target, cause: :ended_lap_late(crossing) }
 }
 
 // Division rounds correctly, so this is the very float that the printed power reads back as.

@@ -1,7 +1,8 @@
-// Words a verdict for the coach.
+// Words what the coach is told about a ride: the powers that were found, the times and the ending,
+// or else why it was rejected or how it missed a target.
 
 import unicode
-import ./pacing { Found, Pacing, Target, max_power }
+import ./pacing { Found, Miss, max_power }
 import ./ride { Instant, Run, Stall, stall_speed, start_allowance }
 import ./track { Meters }
 import ./verdict { Disagreement, Shift, Tolerance }
@@ -100,25 +101,27 @@ fn power_line(found: Found) -> Text {
   "power {from} {found.power}  # lap {found.target.lap} by {time}"
 }
 
-// Says how this run missed its target. A stall in a later lap gets a message of its own.
-pub fn out_of_reach(target: Target, paced: Pacing, run: Run) -> List<Text> {
-  heading = "line {target.line}: out of reach:"
+// Says how this run missed its target, in one line or two.
+pub fn out_of_reach(miss: Miss, run: Run) -> List<Text> {
+  heading = "line {miss.target.line}: out of reach:"
+  at_max_power = "at {max_power.text().without_trailing_zeros()} W"
   ended = ending(run, decimals: 1)
-
-  began = ride.to_instant(paced.plan.schedule.stages[target.stage].from)
-  if run.stall?.time is some(time) and time <= began {
-    early = "{heading} the rider {ended}, before this target's ? began"
-    found = paced.found_up_to(time) else return [early]
-    return [
-      early,
-      "the rider was then on {found.power} W, found for the target on line {found.target.line}",
-    ]
+  match miss.cause {
+    :ended_lap_late(crossing) => {
+      time = clock(milliseconds(crossing))
+      late = "{heading} {at_max_power} the rider ends lap {miss.target.lap} at {time}"
+      if run.stall is none { [late] } else { [late, "the rider then {ended}"] }
+    }
+    :stalled_short_of_line => ["{heading} {at_max_power} the rider {ended}"]
+    :stalled_before_stage(ridden) => {
+      early = "{heading} the rider {ended}, before this target's ? began"
+      if ridden is some(found) { [early, ridden_power(found)] } else { [early] }
+    }
   }
+}
 
-  start = "{heading} at {max_power.text().without_trailing_zeros()} W the rider"
-  crossing = run.crossings.get(target.lap - 1) else return ["{start} {ended}"]
-  late = "{start} ends lap {target.lap} at {clock(milliseconds(crossing))}"
-  if run.stall is none { [late] } else { [late, "the rider then {ended}"] }
+fn ridden_power(found: Found) -> Text {
+  "the rider was then on {found.power} W, found for the target on line {found.target.line}"
 }
 
 fn time_name(shift: Shift, run: Run) -> Text {
@@ -132,13 +135,13 @@ fn time_name(shift: Shift, run: Run) -> Text {
 }
 
 fn ending(run: Run, decimals: Int) -> Text {
-  found = run.stall else return "finished"
-  "stalled {stall_location(run.crossings.size + 1, found, decimals)}"
+  stall = run.stall else return "finished"
+  "stalled {stall_location(run.crossings.size + 1, stall, decimals)}"
 }
 
-fn stall_location(lap: Int, found: Stall, decimals: Int) -> Text {
-  time = clock(milliseconds(found.time))
-  "in {found.place.description} of lap {lap}, {found.meters.to_fixed(decimals)} m from the start, at {time}"
+fn stall_location(lap: Int, stall: Stall, decimals: Int) -> Text {
+  time = clock(milliseconds(stall.time))
+  "in {stall.place.description} of lap {lap}, {stall.meters.to_fixed(decimals)} m from the start, at {time}"
 }
 
 // The laps or splits that were completed, and then a blank line, if there are any.

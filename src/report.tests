@@ -1,3 +1,4 @@
+import ./pacing { Pacing, Target }
 import ./plans { pursuit }
 import ./schedule { RaceTime, Stage }
 import ./verdict { judge }
@@ -108,6 +109,11 @@ test "a found power has its start without trailing zeros, and its watts to one d
     """
 }
 
+// All that the coach is told about this run of a plan whose target is out of reach.
+fn told_of_miss(paced: Pacing, run: Run) -> List<Text> {
+  out_of_reach(paced.miss(run) else panic("a target is out of reach"), run)
+}
+
 test "a target that's out of reach gets its lap's time, and any stall is placed" {
   target = Target { line: 9, stage: 1, lap: 1, time: 20 }
   late = "line 9: out of reach: at 3000 W the rider ends lap 1 at 0:30.000"
@@ -116,9 +122,9 @@ test "a target that's out of reach gets its lap's time, and any stall is placed"
   plan = pursuit(950.0, [Stage { from: 12, watts: 3000.0 }])
   paced = Pacing { plan, found: [], out_of_reach: target }
 
-  expect out_of_reach(target, paced, Run { crossings: [30, 80], stall: none }) == [late]
-  expect out_of_reach(target, paced, stalled) == [late, "the rider then {place}"]
-  expect out_of_reach(Target { ..target, lap: 2 }, paced, stalled)
+  expect told_of_miss(paced, Run { crossings: [30, 80], stall: none }) == [late]
+  expect told_of_miss(paced, stalled) == [late, "the rider then {place}"]
+  expect told_of_miss(Pacing { ..paced, out_of_reach: Target { ..target, lap: 2 } }, stalled)
     == ["line 9: out of reach: at 3000 W the rider {place}"]
 }
 
@@ -145,7 +151,7 @@ test "a stall at a change of power is on the power before it, to the nanosecond"
   }
 
   run = Run { crossings: [5, 10], stall: Stall { ..in_a_bend, time } }
-  messages = out_of_reach(missed, paced, run)
+  messages = told_of_miss(paced, run)
   expect messages[0].ends_with(", before this target's ? began")
   expect messages.get(1) == watts_and_line.map(((watts, line)) => {
     "the rider was then on {watts} W, found for the target on line {line}"
@@ -212,16 +218,16 @@ test "whatever the verdict, a rider who stalls is told where, and gets no time f
   millimeters: Millimeters,
   tolerance: Tolerance,
 ) {
-  found = Stall { ..second, meters: F64(millimeters) / 1000.0 }
+  stall = Stall { ..second, meters: F64(millimeters) / 1000.0 }
   whole = Run { crossings: laps.map(lap => lap.0).sorted(), stall: first }
-  halved = Run { crossings: laps.map(lap => lap.1).sorted(), stall: found }
+  halved = Run { crossings: laps.map(lap => lap.1).sorted(), stall }
   lap = laps.size + 1
 
   text = told(whole, halved, tolerance)
   rest = text.cut_text("with the step halved").1 else text
   place =
-    rest.cut_text(" in {found.place.description} of lap {lap}, ").1 else panic("it says: {text}")
-  expect place.cut(' ').0.to_float() is some(meters) and meters.is_near(found.meters, 0.0501)
+    rest.cut_text(" in {stall.place.description} of lap {lap}, ").1 else panic("it says: {text}")
+  expect place.cut(' ').0.to_float() is some(meters) and meters.is_near(stall.meters, 0.0501)
   expect not text.contains("lap {lap} by") and not text.contains("Finished")
 }
 

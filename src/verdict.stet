@@ -134,7 +134,7 @@ spec fn is_fair(verdict: Verdict, whole: Run, halved: Run, tolerance: Tolerance)
 }
 
 spec fn size_of(shift: Shift?) -> Int {
-  if shift is some(found) { found.size.units } else { 0 }
+  if shift is some(moved) { moved.size.units } else { 0 }
 }
 
 // Both runs end the same way in the same lap, the first reaches every split that the second does,
