@@ -94,18 +94,21 @@ pub fn parse(text: Str) -> Request {
   }
 
   plan = Plan {
-    distance: figures.length(:distance_m, it => Distance.of(it)),
+    distance: figures.value(:distance_m, word => Distance.of(try Meters.read(word))),
     track: Track {
-      straight: figures.length(:straight_m, it => StraightLength.of(it)),
-      bend: figures.length(:bend_m, it => BendLength.of(it)),
+      straight: figures.value(:straight_m, word => StraightLength.of(try Meters.read(word))),
+      bend: figures.value(:bend_m, word => BendLength.of(try Meters.read(word))),
     },
     rider: Rider {
-      mass: figures.number(:mass_kg, it => Mass.of(it)),
-      drag_area: figures.number(:drag_area_m2, it => DragArea.of(it)),
-      rolling_resistance: figures.number(:rolling_resistance, it => RollingResistance.of(it)),
-      max_force: figures.number(:max_force_n, it => Force.of(it)),
-      air_density: figures.number(:air_density_kg_m3, it => AirDensity.of(it)),
-      height: figures.number(:center_of_mass_m, it => Height.of(it)),
+      mass: figures.value(:mass_kg, word => Mass.of(try word.to_float())),
+      drag_area: figures.value(:drag_area_m2, word => DragArea.of(try word.to_float())),
+      rolling_resistance: figures.value(
+        :rolling_resistance,
+        word => RollingResistance.of(try word.to_float()),
+      ),
+      max_force: figures.value(:max_force_n, word => Force.of(try word.to_float())),
+      air_density: figures.value(:air_density_kg_m3, word => AirDensity.of(try word.to_float())),
+      height: figures.value(:center_of_mass_m, word => Height.of(try word.to_float())),
     },
     schedule: timeline.schedule else fail Mistake { line: none, problem: :no_power },
   }
@@ -137,14 +140,25 @@ fn Timeline.add_power(edit self, words: [Str], line: Int) {
   stage = @schedule?.stages.size else 0
 
   // The search replaces the 0 W that stands in for a `?`.
-  add_stage(edit @schedule, Stage { from, watts: watts else 0.0 }, line)
-  if @targets.last() is some(target) and ride.to_instant(from) < target.time {
-    fail Mistake { line, problem: :power_before_target }
-  }
-
+  @add_stage(Stage { from, watts: watts else 0.0 }, line)
   if watts is none {
     if @unknown is not none { fail Mistake { line, problem: :second_unknown } }
     @unknown = Unknown { line, stage }
+  }
+}
+
+// The first stage begins at the gun. Each other begins after the one before it, and no earlier than
+// the last target.
+fn Timeline.add_stage(edit self, stage: Stage, line: Int) {
+  if edit @schedule is some(so_far) {
+    if not so_far.add(stage) { fail Mistake { line, problem: :power_out_of_order } }
+  } else {
+    if stage.from != 0 { fail Mistake { line, problem: :first_power_is_late } }
+    @schedule = Schedule.new(stage.watts)
+  }
+
+  if @targets.last() is some(target) and ride.to_instant(stage.from) < target.time {
+    fail Mistake { line, problem: :power_before_target }
   }
 }
 
@@ -196,15 +210,6 @@ fn parse_time<T: Decimal>(word: Str) -> T? {
   whole_minutes.checked_add(try T.read(seconds))
 }
 
-fn add_stage(edit schedule: Schedule?, stage: Stage, line: Int) {
-  if edit schedule is some(so_far) {
-    if not so_far.add(stage) { fail Mistake { line, problem: :power_out_of_order } }
-  } else {
-    if stage.from != 0 { fail Mistake { line, problem: :first_power_is_late } }
-    schedule = Schedule.new(stage.watts)
-  }
-}
-
 type Entry { line: Int?, value: Text }
 type Figures { given: Map<Figure, Entry> = Map() }
 
@@ -216,20 +221,8 @@ fn Figures.entry(self, figure: Figure) -> Entry {
   }
 }
 
-fn Figures.length<T>(self, figure: Figure, in_range: fn(Meters) -> T?) -> T {
+// `parse_value` returns none for a word that isn't a number in the figure's range.
+fn Figures.value<T: Owned>(self, figure: Figure, parse_value: fn(Str) -> T?) -> T {
   entry = @entry(figure)
-  if Meters.read(entry.value) is some(length) and take in_range(length) is some(checked) {
-    return checked
-  }
-
-  fail Mistake { line: entry.line, problem: :bad_value(figure) }
-}
-
-fn Figures.number<T>(self, figure: Figure, in_range: fn(F64) -> T?) -> T {
-  entry = @entry(figure)
-  if entry.value.to_float() is some(number) and take in_range(number) is some(checked) {
-    return checked
-  }
-
-  fail Mistake { line: entry.line, problem: :bad_value(figure) }
+  parse_value(entry.value) else fail Mistake { line: entry.line, problem: :bad_value(figure) }
 }
