@@ -180,35 +180,35 @@ fn Timeline.add_target(edit self, words: [Str], line: Int) {
 // The watts are none for a `?`.
 fn parse_power(words: [Str]) -> (RaceTime, Watts?)? {
   [time, watts] = words else return none
-  from = try RaceTime.of(try parse_time<Seconds>(time))
+  from = try parse_time(time)
   if watts == "?" { return (from, none) }
   (from, some(try Watts.of(try watts.to_float())))
 }
 
-type TargetSeconds = Decimal(3)
-
 fn parse_target(words: [Str]) -> (Lap, Instant)? {
   [lap, time] = words else return none
-  seconds = try parse_time<TargetSeconds>(time)
-  (
-    try Lap.of(try lap.parse_digits(10)),
-    try Instant.of(try ride.Interval.from_decimal(seconds, :half_even)),
-  )
+  deadline = try parse_time(time)
+
+  // A target is printed to the millisecond, so a finer one is refused.
+  if deadline % 0.001 != 0 { return none }
+  (try Lap.of(try lap.parse_digits(10)), ride.to_instant(deadline))
 }
 
-// Reads seconds or M:SS, with no more decimals than a T has.
-fn parse_time<T: Decimal>(word: Str) -> T? {
-  (minutes, some(seconds)) = word.cut(':') else return T.read(word)
+// Reads seconds or M:SS exactly. A time with more than 6 decimals is refused, and never rounded.
+fn parse_time(word: Str) -> RaceTime? {
+  (minutes, some(seconds)) = word.cut(':') else return RaceTime.of(try Seconds.read(word))
   (whole, decimals) = seconds.cut('.')
   if whole.size != 2 or (try whole.parse_digits(10)) >= 60 { return none }
   if decimals is some(digits) and (digits.is_empty() or digits.bytes.any(c => not c.is_digit())) {
     return none
   }
 
-  minute = try T.from_ratio(60, 1, :half_even)
-  whole_minutes = try minute.mul_div(try minutes.parse_digits(10), 1, :half_even)
-  whole_minutes.checked_add(try T.read(seconds))
+  count = try minutes.parse_digits(10)
+  whole_minutes = Seconds.units(try count.checked_mul(one_minute.units))
+  RaceTime.of(try whole_minutes.checked_add(try Seconds.read(seconds)))
 }
+
+const one_minute: Seconds = 60
 
 type Entry { line: Int?, value: Text }
 type Figures { given: Map<Figure, Entry> = Map() }

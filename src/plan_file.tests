@@ -281,6 +281,12 @@ test "a target needs a whole lap and a time, both in range" {
   }
 }
 
+test "a target's time is read exactly, and zeros at its end don't count" {
+  (word, time): (Str, Instant) =
+    each(("66.001", 66.001), ("1:06.9990000000", 66.999), ("999999.999", 999_999.999))
+  expect parse("{sample}\npower 20 ?\ntarget 4 {word}").targets[0].time == time
+}
+
 test "a ? or a target that's out of place is refused at its line" {
   own_power = "each target needs a power line of its own before it, with ? for its watts"
   later_time = "a target must be at a later time than the power line before it"
