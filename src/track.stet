@@ -27,8 +27,11 @@ pub table Place | description: Str    | is_bend: Bool {
 // A part of the race that is all straight or all bend. `end` is in meters from the start.
 pub data Stretch { place: Place, end: F64, ends_lap: Bool }
 
-// This divides half millimeters, as a course does, so a split on a lap's line is at the same float.
-pub fn to_float(length: Meters) -> F64 { F64(2 * length.units) / 2000.0 }
+pub fn to_float(length: Meters) -> F64 { from_half_millimeters(2 * length.units) }
+
+// A split only gets its lap's time if the two end at the very same float. So the ends of splits and
+// of stretches must both be turned into meters here.
+fn from_half_millimeters(count: Int) -> F64 { F64(count) / 2000.0 }
 
 pub fn Track.lap_length(self) -> Meters { (@straight + @bend) * 2 }
 
@@ -110,7 +113,7 @@ pub fn Track.course(self, distance: Distance) -> List<Stretch> {
       end = min(covered + length, line)
       if end > covered {
         spec so_far = course
-        course.push(Stretch { place, end: F64(end) / 2000.0, ends_lap: end == line })
+        course.push(Stretch { place, end: from_half_millimeters(end), ends_lap: end == line })
         proof {
           earlier_stretches_stay(so_far, course[so_far.size], lap_ends)
           further_is_no_less(covered, end)
