@@ -59,7 +59,9 @@ fn tangent_of_lean(speed: Speed, body_radius: BodyRadius) -> F64 {
 
 fn secant(tangent: F64) -> F64 { (1.0 + tangent * tangent).sqrt() }
 
-// Whether README.md's equations hold, to 1 part in 10¹³. No ride lasts much over 10⁵ s.
+// Whether README.md's equations hold, to 1 part in 10¹³. The longest ride, 100 km at the stall
+// speed, takes about 10⁵ s. That share of it is 10 ns, far below the 0.01 ms that the lean may move
+// a time.
 spec fn Lean.balances(self, speed: Speed, radius: Radius, height: Height) -> Bool {
   body_radius = radius / @wheel_ratio
   tangent = speed * speed / (9.80665 * body_radius)

@@ -46,7 +46,7 @@ test "a target that's out of reach gets 3000 W, and so do the later ones, howeve
   expect watts_of(pacing) == [950.0, 0.0, 3000.0, 200.0, 3000.0]
 }
 
-test "the least power for one target can stall the rider before the next" {
+test "the power that's found for one target can stall the rider before the next" {
   plan = pursuit(950.0, [stage(12), stage(1000)])
   pacing = paced(plan, [target(1, 1, 1000), target(2, 16, 2000)])
   expect pacing.out_of_reach == target(2, 16, 2000) and watts_of(pacing) == [950.0, 0.0, 3000.0]
