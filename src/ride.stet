@@ -1,6 +1,6 @@
 // One run of the simulation, from the gun to the finish or a stall.
 
-part proofs/progress, proofs/splits
+part proofs/on_course, proofs/splits
 
 import ./cornering { Speed }
 import ./motion { Motion, Rider, Watts }
@@ -327,7 +327,7 @@ fn Ride.seconds_until_stall(self, next: Motion) -> F64? {
 // Times each split that this motion reaches before it leaves the stretch. Unlike a bend's end, a
 // split doesn't cut the step, since that would move the lap times.
 fn Ride.time_splits(edit self, next: Motion, stretch_end: F64) {
-  proved require are_in_order(@split_ends) and @splits.size <= @split_ends.size
+  proved require split_ends_are_in_order(@split_ends) and @splits.size <= @split_ends.size
   proved require 0.0 <= @meters <= 2e5 and 0.0 <= stretch_end <= 1e5
   proved require 0.0 <= next.seconds <= 11.0 and 1.0 <= next.wheel_ratio <= 1.6
 

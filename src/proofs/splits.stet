@@ -23,13 +23,13 @@ spec fn splits_keep_up(
     }
 }
 
-spec fn Ride.has_splits_in_step(self) -> Bool {
+spec fn Ride.has_splits_up_to_date(self) -> Bool {
   track.moves_forward(@course)
-    and are_in_order(@split_ends)
+    and split_ends_are_in_order(@split_ends)
     and splits_keep_up(@course, @stretches_done, @crossings, @split_ends, @splits)
 }
 
-spec fn are_in_order(ends: [F64]) -> Bool {
+spec fn split_ends_are_in_order(ends: [F64]) -> Bool {
   (every i in 0..ends.size { 0.0 < ends[i] <= 1e5 }) and every later in 0..ends.size {
     every earlier in 0..later { ends[earlier] <= ends[later] }
   }
@@ -56,7 +56,7 @@ spec fn are_timed_to(
 }
 
 proof fn splits_keep_up_within_stretch(before: Ride, splits: [Instant]) {
-  require before.has_splits_in_step(), before.stretches_done < before.course.size
+  require before.has_splits_up_to_date(), before.stretches_done < before.course.size
 
   spec done = before.stretches_done
 
@@ -71,12 +71,12 @@ proof fn splits_keep_up_past_stretch(
   crossings: [Instant],
   arrival: F64,
 ) {
-  require before.has_splits_in_step(), before.stretches_done < before.course.size
+  require before.has_splits_up_to_date(), before.stretches_done < before.course.size
 
   spec done = before.stretches_done
   spec laps = before.crossings.size
 
-  require is_in_order(before.course)
+  require stretches_are_in_order(before.course)
   require laps == laps_in(before.course[..done])
   require laps <= crossings.size, crossings[..laps] == before.crossings
   require if before.course[done].ends_lap {
@@ -94,7 +94,7 @@ proof fn floats_stay_in_order(ends: [Meters]) {
     every earlier in 0..later { ends[earlier] <= ends[later] }
   }
 
-  claim are_in_order(ends.map(track.to_float))
+  claim split_ends_are_in_order(ends.map(track.to_float))
 }
 
 // Returns which stretch ends the lap that has this many before it.

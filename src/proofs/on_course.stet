@@ -5,10 +5,10 @@ part of ride
 spec fn Ride.is_on_course(self) -> Bool {
   done = @stretches_done
   done <= @course.size
-    and is_in_order(@course)
+    and stretches_are_in_order(@course)
     and @crossings.size == laps_in(@course[..done])
     and (done == @course.size or start_of(@course, done) <= @meters <= @course[done].end + 1e-9)
-    and @has_splits_in_step()
+    and @has_splits_up_to_date()
     and if @stall is some(stall) { is_in_stretch(stall, @course, done) } else { true }
 }
 
@@ -18,7 +18,7 @@ spec fn Ride.is_same_race(self, other: Ride) -> Bool {
     and identical(@split_ends, other.split_ends)
 }
 
-spec fn is_in_order(course: [Stretch]) -> Bool {
+spec fn stretches_are_in_order(course: [Stretch]) -> Bool {
   every i in 0..course.size { 0.0 <= start_of(course, i) <= course[i].end <= 1e5 }
 }
 
