@@ -270,44 +270,46 @@ inline fn Ride.advance_to(edit self, end: F64, watts: Watts) {
     whole = @rider.motion(@speed, watts, end - @time, @bend())
     stall_after = @seconds_until_stall(whole)
     possible = whole.until_time(stall_after else whole.seconds)
-    prove whole.begins_with(possible)
-      and whole.begins_with(whole)
-      and possible.begins_with(possible)
-    prove 0.0 <= possible.seconds <= whole.seconds <= 11.0
-    prove 0.0 <= start_of(@course, @stretches_done) <= stretch.end <= 1e5
 
     spec earlier = self
+    proof {
+      prove whole.begins_with(possible)
+      prove 0.0 <= whole.seconds <= 11.0
+      prove 0.0 <= start_of(@course, @stretches_done) <= stretch.end <= 1e5
+      part_ridden_keeps_the_rules(self, end, watts, stretch.end, whole, possible)
+    }
+
+    // The rider reaches the end of the stretch, or else stalls, or else rides until `end`.
     @time_splits(possible, stretch.end)
     if possible.until_distance(stretch.end - @meters) is some(part) {
-      proof time_moves_on(@time, end, part.seconds)
-      proof motion.cut_step_is_paid_for(@rider, whole, possible, part, watts)
       @follow(part)
-      @meters = stretch.end
-      @stretches_done += 1
-      if stretch.ends_lap { @cross_line() }
-
-      // A split on this line was timed from the same motion as the lap, so their times are equal.
-      proof splits_keep_up_past_stretch(earlier, @splits, @crossings, @time)
+      @leave(stretch)
     } else if stall_after is not none {
-      proof {
-        splits_keep_up_within_stretch(earlier, @splits)
-        time_moves_on(@time, end, possible.seconds)
-        motion.cut_step_is_paid_for(@rider, whole, possible, possible, watts)
-        stays_in_stretch(@meters, stretch.end, possible)
-      }
-
       @follow(possible)
-      cause: StallCause = if @is_under_way { :slowed } else { :never_got_going }
-      @stall = Stall { cause, time: instant_at(@time), meters: @meters, place: stretch.place }
+      @stall_in(stretch)
     } else {
-      proof splits_keep_up_within_stretch(earlier, @splits)
-      proof stays_in_stretch(@meters, stretch.end, whole)
-      proof time_moves_on(@time, end, whole.seconds)
-      proof motion.cut_step_is_paid_for(@rider, whole, whole, whole, watts)
       @follow(whole)
       @time = end
     }
+
+    // A split on a line was timed from the same motion as the lap, so their times are equal.
+    proof if @stretches_done > earlier.stretches_done {
+      splits_keep_up_past_stretch(earlier, @splits, @crossings, @time)
+    } else {
+      splits_keep_up_within_stretch(earlier, @splits)
+    }
   }
+}
+
+fn Ride.leave(edit self, stretch: Stretch) {
+  @meters = stretch.end
+  @stretches_done += 1
+  if stretch.ends_lap { @cross_line() }
+}
+
+fn Ride.stall_in(edit self, stretch: Stretch) {
+  cause: StallCause = if @is_under_way { :slowed } else { :never_got_going }
+  @stall = Stall { cause, time: instant_at(@time), meters: @meters, place: stretch.place }
 }
 
 // Returns how far into this motion the rider stalls, or none if they don't.

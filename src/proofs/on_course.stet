@@ -31,6 +31,40 @@ spec fn Ride.is_at_line(self, course: [Stretch]) -> Bool {
     and @crossings.size == laps_in(course[..last])
 }
 
+// However much of `possible` is ridden, it's paid for and ends in time. If it falls short of the
+// stretch's end, rounding doesn't carry the rider past that.
+proof fn part_ridden_keeps_the_rules(
+  ride: Ride,
+  end: F64,
+  watts: Watts,
+  stretch_end: F64,
+  whole: Motion,
+  possible: Motion,
+) {
+  require 0.0 <= ride.time < end <= 3e6, 0.0 <= ride.meters <= 2e5, 0.0 <= stretch_end <= 1e5
+  require identical(whole.seconds, end - ride.time), whole.seconds <= 11.0
+  require 1.0 <= whole.wheel_ratio <= 1.6, ride.rider.is_paid_for(whole, watts, 1e-9)
+  require whole.begins_with(possible)
+  claim 0.0 <= possible.seconds <= 11.0 and possible.begins_with(possible)
+  claim every part: Motion {
+    if possible.begins_with(part) {
+      ride.rider.is_paid_for(part, watts, 4e-9)
+        and ride.time <= ride.time + part.seconds <= end + 2e-9
+    }
+  } by {
+    if possible.begins_with(part) {
+      time_moves_on(ride.time, end, part.seconds)
+      motion.cut_step_is_paid_for(ride.rider, whole, possible, part, watts)
+    }
+  }
+
+  claim if possible.distance() < stretch_end - ride.meters {
+    ride.meters <= ride.meters + possible.distance() <= stretch_end + 1e-9
+  } by {
+    stays_in_stretch(ride.meters, stretch_end, possible)
+  }
+}
+
 proof fn time_moves_on(time: F64, end: F64, seconds: F64) {
   require 0.0 <= time < end <= 3e6, 0.0 <= seconds <= end - time
   claim time <= time + seconds <= end + 2e-9
