@@ -16,6 +16,10 @@ pub type Watts = F64 where 0.0 <= it <= 100_000.0
 // With this much power, the maximum force is the only limit at any speed.
 const unlimited_watts = 1e12
 
+// The claims cover a motion of up to this many seconds. That's the longest step, 10 s, with room
+// for a ride's rounding (proofs/rounding.stet).
+pub const longest_motion = 11.0
+
 // The rider and bike together, and the air that they ride through, in SI units.
 pub data Rider {
   mass: Mass,
@@ -80,7 +84,9 @@ pub fn Rider.seconds_until_full_power(
   seconds: F64,
   bend: Radius?,
 ) -> F64? {
-  claim if result is some(part) and 0.0 <= seconds <= 11.0 { 0.0 <= part <= seconds + 1e-9 }
+  claim if result is some(part) and 0.0 <= seconds <= longest_motion {
+    0.0 <= part <= seconds + 1e-9
+  }
 
   if speed * @max_force >= watts { return none }
 
@@ -91,7 +97,9 @@ pub fn Rider.seconds_until_full_power(
 
 // Estimates that moment from the mean acceleration at the maximum force over all these seconds.
 fn Rider.takeover_within(self, speed: Speed, watts: Watts, seconds: F64, bend: Radius?) -> F64? {
-  claim if result is some(part) and 0.0 <= seconds <= 11.0 { 0.0 <= part <= seconds + 1e-9 }
+  claim if result is some(part) and 0.0 <= seconds <= longest_motion {
+    0.0 <= part <= seconds + 1e-9
+  }
 
   at_max_force = @motion(speed, unlimited_watts, seconds, bend)
   drive = @max_force * at_max_force.wheel_ratio
@@ -147,7 +155,7 @@ fn Rider.speed_after(self, speed: Speed, watts: F64, seconds: F64, lean: Lean) -
 
 pub fn Motion.distance(self) -> F64 {
   // The wheels go at least as far as the body does.
-  claim if 1.0 <= @wheel_ratio <= 1.6 and 0.0 <= @seconds <= 11.0 {
+  claim if 1.0 <= @wheel_ratio <= 1.6 and 0.0 <= @seconds <= longest_motion {
     result >= (@start_speed + @end_speed) / 2.0 * @seconds
   }
 
@@ -216,5 +224,5 @@ spec fn is_at_most(speed: F64, limit: F64, rounding: F64) -> Bool {
 
 // This leaves out the look ahead with unlimited power, which the rider never follows.
 pub spec fn is_real_step(watts: F64, seconds: F64) -> Bool {
-  0.0 <= watts <= 100_000.0 and 0.0 <= seconds <= 11.0
+  0.0 <= watts <= 100_000.0 and 0.0 <= seconds <= longest_motion
 }

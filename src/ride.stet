@@ -1,9 +1,9 @@
 // One run of the simulation, from the gun to the finish or a stall.
 
-part proofs/on_course, proofs/splits
+part proofs/on_course, proofs/rounding, proofs/splits
 
 import ./cornering { Speed }
-import ./motion { Motion, Rider, Watts }
+import ./motion { Motion, Rider, Watts, longest_motion }
 import ./schedule { RaceTime, Schedule, Seconds, Step, StepSize }
 import ./track {
   Distance, Meters, Place, Radius, SplitLength, Stretch, Track, laps_in, line_at, start_of,
@@ -64,7 +64,7 @@ pub fn simulate_ride(
   // A stall's distance lies in the lap after the last crossing, and in the place that it names.
   claim if result.stall is some(stall) {
     laps = result.crossings.size
-    line_at(lap_ends, laps) <= stall.meters <= line_at(lap_ends, laps + 1) + 1e-9
+    line_at(lap_ends, laps) <= stall.meters <= line_at(lap_ends, laps + 1) + stretch_overrun
   }
 
   claim if result.stall is some(stall) {
@@ -74,7 +74,7 @@ pub fn simulate_ride(
   // The plan's rider only moves by `advance_to`, which gets the power that's planned for that time.
   claim never uses Ride.follow except [Ride.advance_to]
   claim before Ride.advance_to(ride, end, watts) {
-    identical(ride.rider, plan.rider) and plan.schedule.plans(watts, ride.time, end - 1e-8)
+    identical(ride.rider, plan.rider) and plan.schedule.plans(watts, ride.time, end - step_overrun)
   }
 
   // Both runs take the same steps. One takes each part of them whole, and the other in two halves.
@@ -84,7 +84,7 @@ pub fn simulate_ride(
     last Schedule.step_from(_, _, given) returned step
       and given == size
       and end == schedule.to_float(step.to)
-      and schedule.to_float(step.from) <= ride.time <= schedule.to_float(step.from) + 1e-8
+      and schedule.to_float(step.from) <= ride.time <= schedule.to_float(step.from) + step_overrun
   }
 
   var progress = Progress.at_gun(plan, split_length)
@@ -119,7 +119,8 @@ pub fn simulate_ride(
 // one doesn't mean riding again from the gun.
 pub type Progress { ride: Ride, now: RaceTime }
   claim @ride.is_on_course()
-  claim @ride.is_over() or schedule.to_float(@now) <= @ride.time <= schedule.to_float(@now) + 1e-8
+  claim @ride.is_over()
+    or schedule.to_float(@now) <= @ride.time <= schedule.to_float(@now) + step_overrun
 
 pub fn Progress.at_gun(plan: Plan, split_length: SplitLength? = none) -> Progress {
   split_ends = track.split_ends(split_length, plan.distance)
@@ -204,17 +205,17 @@ fn Ride.take_step(edit self, end: F64, watts: Watts, steps: Steps) {
   proved require @is_on_course() and not @is_over()
   proved require is_next_step(@time, end)
   claim @is_on_course() and @is_same_race(old self)
-  claim @is_over() or end <= @time <= end + 1e-8
+  claim @is_over() or end <= @time <= end + step_overrun
   claim before Ride.cross_line(ride) { ride.is_at_line(old @course) }
   claim before Ride.take_part(_, _, _, given) { given == steps }
   claim before Ride.advance_to(ride, until, given) {
     identical((ride.rider, given), (old @rider, watts))
       and old @time <= ride.time
-      and until - 1e-8 <= end
+      and until - step_overrun <= end
   }
 
   if @rider.seconds_until_full_power(@speed, watts, end - @time, @bend()) is some(seconds) {
-    prove @time <= @time + seconds <= end + 2e-9
+    prove @time <= @time + seconds <= end + takeover_overrun
     @take_part(@time + seconds, watts, steps)
   }
 
@@ -225,19 +226,22 @@ fn Ride.take_step(edit self, end: F64, watts: Watts, steps: Steps) {
 // half a step would be the same in both runs, and they would agree however wrong they were.
 inline fn Ride.take_part(edit self, end: F64, watts: Watts, steps: Steps) {
   proved require @is_on_course()
-  proved require 0.0 <= @time <= end + 6e-9 and 0.0 <= end <= 2.5e6 and end - @time <= 10.5
+  proved require 0.0 <= @time <= end + late_start
+    and 0.0 <= end <= latest_part_end
+    and end - @time <= longest_part
   claim @is_on_course() and @is_same_race(old self)
-  claim old @time <= @time <= max(old @time, end) + 3e-9 and (@is_over() or end <= @time)
+  claim old @time <= @time <= max(old @time, end) + part_overrun and (@is_over() or end <= @time)
   claim before Ride.cross_line(ride) { ride.is_at_line(old @course) }
   claim before Ride.advance_to(ride, until, given) {
     identical((ride.rider, given), (old @rider, watts))
       and old @time <= ride.time
-      and until <= end + 6e-9
+      and until <= end + late_start
   }
 
   claim before Ride.advance_to(ride, until, _) {
     share = if steps is :halved { 0.5 } else { 1.0 }
-    ride.is_over() or -2e-8 <= (until - ride.time) - share * (end - old @time) <= 2e-8
+    ride.is_over()
+      or -halving_slack <= (until - ride.time) - share * (end - old @time) <= halving_slack
   }
 
   proof middle_is_halfway(@time, end)
@@ -248,23 +252,23 @@ inline fn Ride.take_part(edit self, end: F64, watts: Watts, steps: Steps) {
 // The forces jump where a bend begins or ends, so the rest of the step is worked out again there.
 inline fn Ride.advance_to(edit self, end: F64, watts: Watts) {
   proved require @is_on_course()
-  proved require 0.0 <= @time and 0.0 <= end <= 3e6 and end - @time <= 11.0
+  proved require 0.0 <= @time and 0.0 <= end <= latest_advance_end and end - @time <= longest_motion
   claim @is_on_course() and @is_same_race(old self)
-  claim old @time <= @time <= max(old @time, end + 2e-9) and (@is_over() or end <= @time)
+  claim old @time <= @time <= max(old @time, end + advance_overrun) and (@is_over() or end <= @time)
   claim before Ride.cross_line(ride) { ride.is_at_line(old @course) }
 
   // All that the rider does until `end` is ride at this power, and gain no energy that it didn't
-  // supply.
+  // supply. The allowance for rounding is README.md's, and covers a motion that's cut short twice.
   claim before Ride.follow(ride, next) {
     (old @rider).is_paid_for(next, watts, 4e-9)
       and old @time <= ride.time
-      and ride.time + next.seconds <= end + 2e-9
+      and ride.time + next.seconds <= end + advance_overrun
       and is_part_of(next, (old @rider).motion(ride.speed, watts, end - ride.time, ride.bend()))
   }
 
   while @time < end and not @is_over() {
     invariant @is_on_course() and @is_same_race(old self)
-    invariant old @time <= @time <= max(old @time, end + 2e-9)
+    invariant old @time <= @time <= max(old @time, end + advance_overrun)
 
     stretch = @course[@stretches_done]
     whole = @rider.motion(@speed, watts, end - @time, @bend())
@@ -274,8 +278,8 @@ inline fn Ride.advance_to(edit self, end: F64, watts: Watts) {
     spec earlier = self
     proof {
       prove whole.begins_with(possible)
-      prove 0.0 <= whole.seconds <= 11.0
-      prove 0.0 <= start_of(@course, @stretches_done) <= stretch.end <= 1e5
+      prove 0.0 <= whole.seconds <= longest_motion
+      prove 0.0 <= start_of(@course, @stretches_done) <= stretch.end <= longest_race
       part_ridden_keeps_the_rules(self, end, watts, stretch.end, whole, possible)
     }
 
@@ -330,8 +334,8 @@ fn Ride.seconds_until_stall(self, next: Motion) -> F64? {
 // split doesn't cut the step, since that would move the lap times.
 fn Ride.time_splits(edit self, next: Motion, stretch_end: F64) {
   proved require split_ends_are_in_order(@split_ends) and @splits.size <= @split_ends.size
-  proved require 0.0 <= @meters <= 2e5 and 0.0 <= stretch_end <= 1e5
-  proved require 0.0 <= next.seconds <= 11.0 and 1.0 <= next.wheel_ratio <= 1.6
+  proved require 0.0 <= @meters <= furthest_rider and 0.0 <= stretch_end <= longest_race
+  proved require 0.0 <= next.seconds <= longest_motion and 1.0 <= next.wheel_ratio <= 1.6
 
   // Timing a split does nothing to the ride.
   claim identical(self, Ride { ..old self, splits: @splits })
@@ -376,7 +380,7 @@ fn instant_at(time: F64) -> Instant {
 spec fn is_in_stretch(stall: Stall, course: [Stretch], i: Int) -> Bool {
   0 <= i < course.size
     and stall.place == course[i].place
-    and start_of(course, i) <= stall.meters <= course[i].end + 1e-9
+    and start_of(course, i) <= stall.meters <= course[i].end + stretch_overrun
 }
 
 spec fn is_part_of(part: Motion, whole: Motion) -> Bool {

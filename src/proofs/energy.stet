@@ -13,7 +13,7 @@ proof fn resistance_only_slows(
   speed: Speed,
   seconds: F64,
 ) {
-  require 0.0 <= drag_factor <= 51.0, 0.0 <= rolling <= 1e17, 0.0 <= seconds <= 11.0
+  require 0.0 <= drag_factor <= 51.0, 0.0 <= rolling <= 1e17, 0.0 <= seconds <= longest_motion
 
   spec inertia = 2.0 * (mass + drag_factor * speed * seconds)
   spec momentum = 2.0 * mass * speed + (drag_factor * speed * speed - rolling) * seconds
@@ -30,7 +30,7 @@ proof fn balance_is_paid_for(
   watts: Watts,
   seconds: F64,
 ) {
-  require 2.0 * rider.mass <= inertia <= 2e9, 0.0 <= seconds <= 11.0
+  require 2.0 * rider.mass <= inertia <= 2e9, 0.0 <= seconds <= longest_motion
   require 0.0 <= at_max_force <= 1e9, momentum >= -3e6 or at_max_force == 0.0
   require -1e19 <= momentum <= inertia * speed * (1.0 + 1e-14) + 1e-30
 
@@ -60,7 +60,7 @@ proof fn full_power_is_bounded(
   watts: Watts,
   seconds: F64,
 ) {
-  require 2.0 * mass <= inertia <= 2e9, 0.0 <= seconds <= 11.0
+  require 2.0 * mass <= inertia <= 2e9, 0.0 <= seconds <= longest_motion
   require -3e6 <= momentum <= inertia * speed * (1.0 + 1e-14) + 1e-30
 
   spec work = 4.0 * inertia * watts * seconds
@@ -85,7 +85,7 @@ proof fn full_power_is_bounded(
 }
 
 proof fn work_is_bounded(mass: Mass, inertia: F64, watts: Watts, seconds: F64) {
-  require 2.0 * mass <= inertia <= 2e9, 0.0 <= seconds <= 11.0
+  require 2.0 * mass <= inertia <= 2e9, 0.0 <= seconds <= longest_motion
   claim 4.0 * inertia * watts * seconds
     <= inertia * inertia * (2.0 * watts * seconds / mass) * (1.0 + 1e-14) + 1e-30
 }
@@ -131,7 +131,7 @@ pub proof fn cut_step_is_paid_for(
   part: Motion,
   watts: Watts,
 ) {
-  require whole.seconds <= 11.0, rider.is_paid_for(whole, watts, 1e-9)
+  require whole.seconds <= longest_motion, rider.is_paid_for(whole, watts, 1e-9)
   require whole.begins_with(cut), cut.begins_with(part)
   claim rider.is_paid_for(part, watts, 4e-9)
 
@@ -170,7 +170,7 @@ proof fn interpolation_is_paid_for(
   watts: Watts,
   rounding: F64,
 ) {
-  require 0.0 <= seconds < whole.seconds <= 11.0, 0.0 <= rounding <= 1e-8
+  require 0.0 <= seconds < whole.seconds <= longest_motion, 0.0 <= rounding <= 1e-8
   require rider.is_paid_for(whole, watts, rounding)
 
   spec start = whole.start_speed
@@ -191,12 +191,12 @@ proof fn interpolation_is_paid_for(
 }
 
 proof fn share_of_time(part: F64, whole: F64) {
-  require 0.0 <= part < whole <= 11.0
+  require 0.0 <= part < whole <= longest_motion
   claim part / whole * whole <= part * (1.0 + 1e-14) + 1e-40
 }
 
 proof fn share_of_gain(part: F64, whole: F64, share: F64, watts: Watts, mass: Mass) {
-  require 0.0 <= part <= 11.0, 0.0 <= whole <= 11.0, 0.0 <= share <= 1.0
+  require 0.0 <= part <= longest_motion, 0.0 <= whole <= longest_motion, 0.0 <= share <= 1.0
   require share * whole <= part * (1.0 + 1e-14) + 1e-40
   claim share * (2.0 * watts * whole / mass) <= 2.0 * watts * part / mass * (1.0 + 1e-13) + 1e-30
 }

@@ -30,7 +30,7 @@ spec fn Ride.has_splits_up_to_date(self) -> Bool {
 }
 
 spec fn split_ends_are_in_order(ends: [F64]) -> Bool {
-  (every i in 0..ends.size { 0.0 < ends[i] <= 1e5 }) and every later in 0..ends.size {
+  (every i in 0..ends.size { 0.0 < ends[i] <= longest_race }) and every later in 0..ends.size {
     every earlier in 0..later { ends[earlier] <= ends[later] }
   }
 }
