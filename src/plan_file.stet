@@ -195,7 +195,8 @@ fn parse_target(words: [Str]) -> (Lap, Instant)? {
 }
 
 // Reads seconds or M:SS exactly. A time with more than 6 decimals is refused, and never rounded.
-fn parse_time(word: Str) -> RaceTime? {
+// It's inline because a plan can have a great many power lines.
+inline fn parse_time(word: Str) -> RaceTime? {
   (minutes, some(seconds)) = word.cut(':') else return RaceTime.of(try Seconds.read(word))
   (whole, decimals) = seconds.cut('.')
   if whole.size != 2 or (try whole.parse_digits(10)) >= 60 { return none }
