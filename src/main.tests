@@ -4,6 +4,7 @@
 import server/scenarios { CommandResult, run_command }
 
 pub const example: [u8] = embed "../examples/4km.plan"
+const readme: Str = embed "../README.md"
 const steady = race("600", "power 0 1000; power 12 490")
 
 // Writes out a plan, with the figures of examples/4km.plan apart from those that are named. The
@@ -59,6 +60,13 @@ test "a finished ride prints its laps, from a file or standard input" with scena
 
     expect run_command("steady.plan") == CommandResult { stdout: expected }
     expect run_command("-", input: steady) == CommandResult { stdout: expected }
+  })
+}
+
+test "README.md shows the whole example plan, and the whole report that it gets" with scenarios {
+  with_tool(() => {
+    expect readme.contains("```text\n{example.utf8_lossy()}```")
+    expect readme.contains("```text\n{run_command("-", input: example).stdout}```")
   })
 }
 
