@@ -112,10 +112,8 @@ pub fn Track.course(self, distance: Distance) -> List<Stretch> {
 
       end = min(covered + length, line)
       if end > covered {
-        spec so_far = course
         course.push(Stretch { place, end: from_half_millimeters(end), ends_lap: end == line })
         proof {
-          earlier_stretches_stay(so_far, course[so_far.size], lap_ends)
           further_is_no_less(covered, end)
           further_is_no_less(end, line)
         }

@@ -10,11 +10,6 @@ spec fn is_laid_out(course: [Stretch], lap_ends: [Meters], covered: Int) -> Bool
     and every i in 0..course.size { is_in_its_lap(course, i, lap_ends) }
 }
 
-proof fn earlier_stretches_stay(course: [Stretch], next: Stretch, lap_ends: [Meters]) {
-  require every i in 0..course.size { is_in_its_lap(course, i, lap_ends) }
-  claim every i in 0..course.size { is_in_its_lap(course + [next], i, lap_ends) }
-}
-
 proof fn further_is_no_less(near: Int, far: Int) {
   require 0 <= near <= far <= 200_000_000
   claim 0.0 <= F64(near) / 2000.0 <= F64(far) / 2000.0 <= 100_000.0

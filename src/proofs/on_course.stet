@@ -56,6 +56,7 @@ proof fn part_ridden_keeps_the_rules(
     }
   } by {
     if possible.begins_with(part) {
+      // This is where advance_overrun comes from.
       time_moves_on(ride.time, end, part.seconds)
       motion.cut_step_is_paid_for(ride.rider, whole, possible, part, watts)
     }
